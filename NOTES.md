@@ -1,0 +1,16 @@
+# Notes
+
+## Open questions
+- **May a rod swing on its way to its new tilt?** The spec wants rods to "tip and settle", and also
+  to dip toward the heavier side. Here a rod takes up to a third of a second to get over to its
+  heavier side, and then bounces on that side only. Even on the way, it's never drawn level.
+- **Does a rod with nothing on it balance?** Here it does, since 0 equals 0, so it hangs level.
+
+## Rules that must always hold
+1. A rod dips toward the side with more weight times distance, counting everything beneath it.
+2. A rod looks level only when it truly balances, and one that balances comes to rest level.
+3. Every puzzle can be solved with the weights in its tray.
+4. I win when all the weights are hung and every rod balances, however I did it, and never otherwise.
+5. No weight is ever lost or doubled: each is in the tray or on one hook.
+6. The help shows the real multiplication for the rod that I selected.
+7. I can see every hook, weight and mark, however the rods tilt.
