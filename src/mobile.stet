@@ -1,0 +1,100 @@
+// The parts of a mobile, and which way each rod dips. Rods and strings weigh nothing.
+
+// A weight is picked by typing its number, so it has one digit.
+pub type Weight = Int where 1 <= it <= 9
+
+// A place on a rod, counted from the rod's string. Marks to the left of it are negative.
+pub type Mark = Int where -9 <= it <= 9 and it != 0
+
+// Hooks are numbered, and a list named `hung` says what is on each of them.
+pub type Load = hook(Size) | rod(Rod)
+pub data Arm { mark: Mark, load: Load }
+pub data Rod { arms: List<Arm> }
+
+pub type Side = left | right
+
+// The weight of everything that hangs from a load.
+pub spec fn weight_beneath(load: Load, hung: [Weight?]) -> Int {
+  match load {
+    :hook(hook) => if hung.get(hook) is some(some(weight)) { weight } else { 0 }
+    :rod(rod) => rod.arms.sum(arm => weight_beneath(arm.load, hung))
+  }
+}
+
+// Weight times distance, added up along a rod. It's negative if the left side has more.
+pub spec fn turning(rod: Rod, hung: [Weight?]) -> Int {
+  rod.arms.sum(arm => arm.mark * weight_beneath(arm.load, hung))
+}
+
+// No rod in the load turns either way.
+pub spec fn nothing_turns(load: Load, hung: [Weight?]) -> Bool {
+  match load {
+    :hook(_) => true
+    :rod(rod) => turning(rod, hung) == 0 and every arm in rod.arms { nothing_turns(arm.load, hung) }
+  }
+}
+
+pub fn Arm.side(self) -> Side {
+  if @mark < 0 { :left } else { :right }
+}
+
+pub fn Load.weight(self, hung: [Weight?]) -> Int {
+  claim result == weight_beneath(self, hung)
+  claim result >= 0
+
+  match self {
+    :hook(hook) => hung[hook] else 0
+    :rod(rod) => rod.arms.sum(arm => arm.load.weight(hung))
+  }
+}
+
+// Returns the totals of weight times distance to the left of the string, and to its right.
+pub fn Rod.pulls(self, hung: [Weight?]) -> (Int, Int) {
+  claim result.0 >= 0 and result.1 >= 0
+  claim result.1 - result.0 == turning(self, hung)
+
+  var left = 0, right = 0
+  for done, arm in @arms {
+    invariant right - left == @arms[..done].sum(past => past.mark * weight_beneath(past.load, hung))
+
+    pull = arm.mark.abs() * arm.load.weight(hung)
+    if arm.side() is :left { left += pull } else { right += pull }
+  }
+
+  (left, right)
+}
+
+// Returns the side that dips, or none if the rod balances.
+pub fn Rod.heavy_side(self, hung: [Weight?]) -> Side? {
+  claim (result == :left) == (turning(self, hung) < 0)
+  claim (result == :right) == (turning(self, hung) > 0)
+
+  (left, right) = @pulls(hung)
+  if left > right { :left } else if right > left { :right } else { none }
+}
+
+// Returns whether every rod in the load balances.
+pub fn Load.is_balanced(self, hung: [Weight?]) -> Bool {
+  claim result == nothing_turns(self, hung)
+
+  match self {
+    :hook(_) => true
+    :rod(rod) => rod.heavy_side(hung) is none and rod.arms.all(arm => arm.load.is_balanced(hung))
+  }
+}
+
+// Returns the numbers of the load's hooks, arm by arm.
+pub fn Load.hooks(self) -> List<Size> {
+  match self {
+    :hook(hook) => [hook]
+    :rod(rod) => rod.arms.flat_map(arm => arm.load.hooks())
+  }
+}
+
+// Returns the load's rods. Each comes just before those that hang beneath it.
+pub fn Load.rods(self) -> List<Rod> {
+  :rod(rod) = self else return []
+  var rods: List<Rod> = [rod]
+  for arm in rod.arms { rods.append(arm.load.rods()) }
+  rods
+}

@@ -1,0 +1,36 @@
+import ./samples { branching, hook_at, seesaw }
+
+test "a rod dips toward more weight times distance, and not just more weight" {
+  expect seesaw().heavy_side([3, 5]) == :left
+  expect seesaw().heavy_side([3, 7]) == :right
+  expect seesaw().heavy_side([3, 6]) is none
+}
+
+test "rods and strings weigh nothing" {
+  expect branching().heavy_side([none, none, none]) is none
+  expect branching().heavy_side([1, none, none]) == :left
+}
+
+test "all the hooks on a side add up" {
+  rod = Rod { arms: [hook_at(-3, 0), hook_at(-1, 1), hook_at(2, 2)] }
+  expect rod.pulls([2, 4, 5]) == (10, 10)
+}
+
+test "a lower rod pulls from its own string, wherever its weights hang" {
+  expect branching().pulls([none, 3, none]) == (0, 6)
+  expect branching().pulls([none, none, 3]) == (0, 6)
+  expect branching().pulls([none, 3, 4]) == (0, 14)
+}
+
+test "a mobile balances only if every rod does" {
+  whole = Load.rod(branching())
+  expect whole.is_balanced([2, 1, 2])
+  expect not whole.is_balanced([3, 1, 2])
+  expect branching().heavy_side([2, 2, 1]) is none and not whole.is_balanced([2, 2, 1])
+}
+
+test "hooks and rods are listed in order" {
+  whole = Load.rod(branching())
+  expect whole.hooks() == [0, 1, 2]
+  expect whole.rods().map(rod => rod.arms[0].mark) == [-3, -2]
+}
