@@ -1,0 +1,63 @@
+// A puzzle in play: what hangs where, and whether that wins.
+import ./mobile { Weight, nothing_turns }
+import ./puzzle { Puzzle }
+
+// The tray isn't stored. It's whatever isn't on a hook, so a weight can't be lost.
+pub type Game { pub readonly puzzle: Puzzle, pub readonly hung: List<Weight?> }
+  claim @hung.size == @puzzle.solution.size
+  // No weight is doubled.
+  claim every weight: Weight { @on_hooks(weight) <= @puzzle.stock(weight) }
+
+pub fn Game.new(take puzzle: Puzzle) -> Game {
+  claim result.puzzle == puzzle and every entry in result.hung { entry is none }
+
+  Game { hung: List.filled(puzzle.solution.size, none), puzzle }
+}
+
+fn Game.on_hooks(self, weight: Weight) -> Size { @hung.count(entry => entry == weight) }
+
+// Returns how many weights with this number are in the tray.
+pub fn Game.in_tray(self, weight: Weight) -> Int { @puzzle.stock(weight) - @on_hooks(weight) }
+
+pub fn Game.is_tray_empty(self) -> Bool {
+  claim result == every weight: Weight { @on_hooks(weight) == @puzzle.stock(weight) }
+
+  for weight in 1..=9 {
+    if @in_tray(weight) > 0 { return false }
+  }
+
+  true
+}
+
+// Hangs a weight from the tray. Whatever was on the hook goes back there.
+pub fn Game.hang(edit self, weight: Weight, hook: Size) {
+  require hook < @hung.size and @in_tray(weight) > 0
+  claim @puzzle == old @puzzle
+  claim every at, entry in @hung {
+    entry == if at == hook { weight } else { (old @hung)[at] }
+  }
+
+  @hung[hook] = weight
+}
+
+pub fn Game.take_down(edit self, hook: Size) {
+  require hook < @hung.size
+  claim @puzzle == old @puzzle
+  claim every at, entry in @hung {
+    if at == hook { entry is none } else { entry == (old @hung)[at] }
+  }
+
+  @hung[hook] = none
+}
+
+pub fn Game.is_won(self) -> Bool {
+  // Any arrangement of all the weights wins if it balances, and nothing else does.
+  claim result
+    == (nothing_turns(@puzzle.whole, @hung)
+      and every weight: Weight { @on_hooks(weight) == @puzzle.stock(weight) })
+
+  // So there's always a way to win.
+  claim if @hung == @puzzle.solution { result }
+
+  @is_tray_empty() and @puzzle.whole.is_balanced(@hung)
+}
