@@ -98,3 +98,16 @@ pub fn Load.rods(self) -> List<Rod> {
   for arm in rod.arms { rods.append(arm.load.rods()) }
   rods
 }
+
+// Returns where the outermost hooks are, in marks from the string that the load hangs by.
+pub fn Load.extent(self) -> (Int, Int) {
+  :rod(rod) = self else return (0, 0)
+  var left = 0, right = 0
+  for arm in rod.arms {
+    (arm_left, arm_right) = arm.load.extent()
+    left = min(left, arm.mark + arm_left)
+    right = max(right, arm.mark + arm_right)
+  }
+
+  (left, right)
+}

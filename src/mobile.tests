@@ -34,3 +34,5 @@ test "hooks and rods are listed in order" {
   expect whole.hooks() == [0, 1, 2]
   expect whole.rods().map(rod => rod.arms[0].mark) == [-3, -2]
 }
+
+test "the extent takes in the lower rods" { expect Load.rod(branching()).extent() == (-3, 3) }
