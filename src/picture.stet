@@ -1,0 +1,119 @@
+// Draws a mobile: its strings, its rods with their marks, and its hooks and weights.
+import extra/tui { Frame, Style }
+import ./layout { Layout, Line, dots_per_row }
+import ./mobile { Load, Rod, Weight }
+import ./palette
+import ./swing { Tilt }
+
+// `tilts` has an entry for each rod, in the order of `Load.rods`.
+pub data Picture { layout: Layout, hung: [Weight?], tilts: [Tilt] }
+
+pub fn hook_letter(hook: Size) -> Char { Char(u8(Int('A') + hook)) }
+
+pub fn Picture.draw(self, edit frame: Frame, whole: Load) {
+  var rods_drawn = 0
+  draw_string(edit frame, @layout.column, 0, @layout.row)
+  @draw_load(edit frame, whole, @layout.column, @layout.row, edit rods_drawn)
+}
+
+fn Picture.draw_load(
+  self,
+  edit frame: Frame,
+  load: Load,
+  column: Int,
+  row: Int,
+  edit rods_drawn: Int,
+) {
+  match load {
+    :hook(hook) => @draw_hook(edit frame, hook, column, row)
+    :rod(rod) => {
+      line = @layout.line(rod, column, row, @tilts[rods_drawn])
+      rods_drawn += 1
+      @draw_rod(edit frame, rod, line)
+      for arm in rod.arms {
+        offset = arm.mark * @layout.mark_width
+        top = line.row_at(offset)
+        bottom = top + if arm.load is :hook(_) { @layout.hook_drop } else { @layout.rod_drop }
+        draw_string(edit frame, column + offset, top + 1, bottom)
+        @draw_load(edit frame, arm.load, column + offset, bottom, edit rods_drawn)
+      }
+    }
+  }
+}
+
+fn draw_string(edit frame: Frame, column: Int, top: Int, end: Int) {
+  for row in top..end { frame.put(column, row, "│", palette.faint) }
+}
+
+// A level rod is a solid bar and a tilted one is dotted, so they differ even without color.
+fn Picture.draw_rod(self, edit frame: Frame, rod: Rod, line: Line) {
+  is_bare = Load.rod(rod).weight(@hung) == 0
+  style = if is_bare {
+    palette.wood
+  } else if line.fall == 0 {
+    palette.level
+  } else {
+    palette.tilted
+  }
+
+  for offset in line.first * @layout.mark_width..=line.last * @layout.mark_width {
+    if line.fall == 0 {
+      frame.put(line.column + offset, line.row, "━", style)
+    } else {
+      draw_dots(edit frame, line, offset, style)
+    }
+  }
+
+  for mark in line.first..=line.last {
+    offset = mark * @layout.mark_width
+    if mark == 0 {
+      frame.put(line.column, line.row, "●", style)
+    } else {
+      ink = if rod.arms.any(arm => arm.mark == mark) { palette.strong } else { palette.faint }
+      frame.put(line.column + offset, line.row_at(offset), "{mark.abs()}", ink)
+    }
+  }
+}
+
+const blank_braille = 0x2800
+
+// The bits of a Braille character's left and right dots, from the top down.
+const dot_bits: [[Int; 4]; 2] = [[0x01, 0x02, 0x04, 0x40], [0x08, 0x10, 0x20, 0x80]]
+
+// Draws one column of a tilted rod. The rod is two dots thick, so it may lie across two rows.
+fn draw_dots(edit frame: Frame, line: Line, offset: Int, style: Style) {
+  middle = line.row_at(offset)
+  for row in middle - 1..=middle + 1 {
+    var bits = 0
+    for half, half_bits in dot_bits {
+      upper_dot = (line.row - row) * dots_per_row + 1 + line.fall_at(4 * offset + 2 * half - 1)
+      for dot, bit in half_bits {
+        if upper_dot <= dot <= upper_dot + 1 { bits += bit }
+      }
+    }
+
+    if bits == 0 { continue }
+    dots = Char.of(u32(blank_braille + bits)) else panic("every Braille pattern is a character")
+    frame.put(line.column + offset, row, "{dots}", style)
+  }
+}
+
+fn Picture.draw_hook(self, edit frame: Frame, hook: Size, column: Int, row: Int) {
+  if @hung[hook] is some(weight) {
+    draw_weight(edit frame, weight, column, row)
+  } else {
+    frame.put(column - 1, row, "( )", palette.faint)
+  }
+
+  frame.put(column, row, "{hook_letter(hook)}", palette.strong)
+}
+
+// `column` is the weight's middle, and `row` is its top.
+pub fn draw_weight(edit frame: Frame, weight: Weight, column: Int, row: Int) {
+  edge = Style { color: palette.weight_color(weight) }
+  for down, outline in ["▗▄▄▄▖", "▐   ▌", "▝▀▀▀▘"] {
+    frame.put(column - 2, row + down, outline, edge)
+  }
+
+  frame.put(column - 1, row + 1, " {weight} ", Style { ..edge, reverse: true, bold: true })
+}
