@@ -1,0 +1,23 @@
+// What each key does.
+import extra/tui { Key }
+import ./app { App }
+import ./mobile { Weight }
+
+pub fn press(edit app: App, key: Key) {
+  app.notice = none
+  match key {
+    :char(char) => type_char(edit app, char.lower_ascii())
+    :escape | :backspace => app.put_back()
+    else => {}
+  }
+}
+
+fn type_char(edit app: App, char: Char) {
+  hook = Int(char) - Int('a')
+  match char {
+    '1'..='9' => app.pick(Weight(Int(char) - Int('0')))
+    _ if 0 <= hook < app.game.hung.size => app.use_hook(hook)
+    'r' => app.take_all_down()
+    else => {}
+  }
+}
