@@ -1,6 +1,6 @@
 // What the child can do, and all that the screen shows. This module knows nothing about keys.
 import ./game { Game }
-import ./levels { Deal, Level }
+import ./levels { Deal, Level, deal_count, level_count }
 import ./mobile { Rod, Weight }
 import ./swing { Tilt, swing_frames }
 
@@ -9,6 +9,9 @@ pub type Notice = no_such_weight(Weight) | already_hung(Weight) | pick_first
 
 pub type App {
   pub readonly level: Level,
+  deal: Deal,
+  // Whether each level has been won.
+  pub readonly stars: [Bool; level_count] = [false; level_count],
   pub readonly game: Game,
   pub readonly picked: Weight? = none,
   pub notice: Notice? = none,
@@ -21,7 +24,7 @@ pub type App {
 
 pub fn App.new(level: Level, deal: Deal) -> App {
   game = Game.new(levels.make_puzzle(level, deal))
-  App { level, tilts_at_move: List.filled(game.puzzle.whole.rods().size, 0), game }
+  App { level, deal, tilts_at_move: List.filled(game.puzzle.whole.rods().size, 0), game }
 }
 
 pub fn App.rods(self) -> List<Rod> { @game.puzzle.whole.rods() }
@@ -62,10 +65,28 @@ pub fn App.use_hook(edit self, hook: Size) {
 
   @start_swing()
   if @picked.take() is some(weight) { @game.hang(weight, hook) } else { @game.take_down(hook) }
+  if @game.is_won() { @stars[@level] = true }
 }
 
 pub fn App.take_all_down(edit self) {
   @start_swing()
   @picked = none
   @game = Game.new(@game.puzzle)
+}
+
+fn App.start_puzzle(edit self, level: Level, deal: Deal) {
+  self = App { ..App.new(level, deal), stars: @stars }
+}
+
+pub fn App.go_to_level(edit self, level: Level) { @start_puzzle(level, @deal) }
+
+// Deals another puzzle of this level. An easy level has few, so two deals in a row may be the same.
+pub fn App.new_puzzle(edit self) {
+  previous = @game.puzzle
+  while @game.puzzle == previous { @start_puzzle(@level, (@deal + 1) % deal_count) }
+}
+
+// After the last level, there are more puzzles like it.
+pub fn App.move_on(edit self) {
+  if Level.of(@level + 1) is some(next) { @go_to_level(next) } else { @new_puzzle() }
 }

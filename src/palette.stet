@@ -7,6 +7,7 @@ pub const strong = Style { bold: true }
 pub const faint = Style { color: :numbered(245) }
 pub const wood = Style { color: :numbered(137) }
 pub const tilted = Style { color: :numbered(172), bold: true }
+pub const gold = Style { color: :numbered(178), bold: true }
 pub const level = Style { color: :numbered(35), bold: true }
 
 pub table weight_color(weight: Weight) -> Color {

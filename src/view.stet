@@ -54,6 +54,12 @@ fn draw_ceiling(edit frame: Frame, app: App, string_column: Int) {
   frame.put(0, 0, "━".repeat(frame.columns), palette.wood)
   frame.put(string_column, 0, "┯", palette.wood)
   frame.put(1, 0, " {app.level + 1}. {levels.title(app.level)} ", palette.strong)
+
+  first_star = frame.columns - 2 * app.stars.size - 1
+  for level, is_won in app.stars {
+    (star, style) = if is_won { (" ★ ", palette.gold) } else { (" ☆ ", palette.faint) }
+    frame.put(first_star + 2 * level - 1, 0, star, style)
+  }
 }
 
 fn prompt(app: App) -> Run {
@@ -68,7 +74,13 @@ fn prompt(app: App) -> Run {
   }
 
   if app.game.is_won() {
-    return Run { text: "You balanced it!", style: palette.level }
+    praise = if app.stars.all(is_won => is_won) {
+      "You have every star!"
+    } else {
+      "You balanced it!"
+    }
+
+    return Run { text: "{praise} Press Enter for the next puzzle.", style: palette.level }
   }
 
   if app.picked is some(weight) {
@@ -112,7 +124,7 @@ fn draw_tray(edit frame: Frame, app: App, row: Int) {
 }
 
 fn key_hints() -> List<Run> {
-  hints = [("R", "restart"), ("Q", "quit")]
+  hints = [("R", "restart"), ("N", "new"), ("+ -", "level"), ("Q", "quit")]
   var runs = List<Run>()
   for (key, action) in hints {
     runs.push(Run { text: " {key}", style: palette.strong })

@@ -1,5 +1,5 @@
 // These tests play the game through its keys and its screen, with no terminal.
-import ./levels { Deal, Level }
+import ./levels { Deal, Level, level_count }
 
 type Player { app: App, session: ui.Session }
 
@@ -94,4 +94,45 @@ test "a small window asks for room, and the game goes on when it has it" {
   expect screen.size < 9 or screen.contains("Make the window bigger")
   player.session.resize((80, 24))
   expect tray(player.look()) == "▌▐1▌·▐"
+}
+
+// Returns the keys that solve the puzzle on the screen.
+fn Player.solution_keys(self) -> Text {
+  var typed = ""
+  for hook, entry in @app.game.puzzle.solution {
+    if entry is some(weight) { typed.add("{weight}{picture.hook_letter(hook)}") }
+  }
+
+  typed
+}
+
+test "Enter moves on only after a win, and each level's first win earns a star" {
+  var player = Player(0)
+  for level in 0..level_count {
+    screen = player.press("\r")
+    expect screen.starts_with("━ {level + 1}. ") and screen.count("★") == level
+    expect player.press("\r") == screen
+    expect player.press(player.solution_keys()).count("★") == level + 1
+  }
+
+  expect player.look().contains("You have every star!")
+  last = player.app.game.puzzle
+  expect player.press("\r").count("★") == level_count
+  expect player.app.level == level_count - 1 and player.app.game.puzzle != last
+}
+
+test "+ and - change the level, as far as there are levels" {
+  var player = Player(0)
+  expect player.press("3a-").contains("1. Seesaw") and player.app.game.hung == [3, none]
+  expect player.press("+=").contains("3. Two Against One")
+  expect player.press("+".repeat(20)).contains("12. Grand Mobile")
+  expect player.press("-").contains("11. Chandelier") and player.look().count("★") == 0
+}
+
+test "N always brings a different puzzle of the same level" {
+  var player = Player(0)
+  for _ in 0..=levels.deal_count {
+    before = player.app.game.puzzle
+    expect player.press("n").contains("1. Seesaw") and player.app.game.puzzle != before
+  }
 }
