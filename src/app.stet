@@ -14,6 +14,9 @@ pub type App {
   pub readonly stars: [Bool; level_count] = [false; level_count],
   pub readonly game: Game,
   pub readonly picked: Weight? = none,
+  // A position in `rods()`.
+  pub readonly selected_rod: Size = 0,
+  pub shows_help: Bool = false,
   pub notice: Notice? = none,
   // Each rod's tilt when the last move was made, and the frames that have been shown since.
   tilts_at_move: List<Tilt>,
@@ -52,12 +55,18 @@ pub fn App.pick(edit self, weight: Weight) {
   }
 }
 
+pub fn App.move_selection(edit self, step: Int) {
+  @selected_rod = (@selected_rod + step).floor_mod(@rods().size)
+}
+
 pub fn App.put_back(edit self) { @picked = none }
 
 // Hangs the picked weight on the hook. If none is picked, it takes down the one that's there.
 pub fn App.use_hook(edit self, hook: Size) {
   require hook < @game.hung.size
 
+  @selected_rod =
+    @game.puzzle.whole.rod_with(hook) else panic("a puzzle's hooks all hang from rods")
   if @picked is none and @game.hung[hook] is none {
     @notice = :pick_first
     return
@@ -75,7 +84,7 @@ pub fn App.take_all_down(edit self) {
 }
 
 fn App.start_puzzle(edit self, level: Level, deal: Deal) {
-  self = App { ..App.new(level, deal), stars: @stars }
+  self = App { ..App.new(level, deal), stars: @stars, shows_help: @shows_help }
 }
 
 pub fn App.go_to_level(edit self, level: Level) { @start_puzzle(level, @deal) }

@@ -1,14 +1,17 @@
 // What each key does.
-import extra/tui { Key }
+import extra/tui { Key, Mods }
 import ./app { App }
 import ./levels { Level }
 import ./mobile { Weight }
 
-pub fn press(edit app: App, key: Key) {
+pub fn press(edit app: App, key: Key, mods: Mods) {
   app.notice = none
   match key {
     :char(char) => type_char(edit app, char.lower_ascii())
     :enter if app.game.is_won() => app.move_on()
+    :tab => app.move_selection(if mods.has_shift { -1 } else { 1 })
+    :right | :down => app.move_selection(1)
+    :left | :up => app.move_selection(-1)
     :escape | :backspace => app.put_back()
     else => {}
   }
@@ -19,6 +22,7 @@ fn type_char(edit app: App, char: Char) {
   match char {
     '1'..='9' => app.pick(Weight(Int(char) - Int('0')))
     _ if 0 <= hook < app.game.hung.size => app.use_hook(hook)
+    'h' | '?' => app.shows_help = not app.shows_help
     'r' => app.take_all_down()
     'n' => app.new_puzzle()
     '+' | '=' => if Level.of(app.level + 1) is some(harder) { app.go_to_level(harder) }

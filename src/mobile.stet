@@ -111,3 +111,8 @@ pub fn Load.extent(self) -> (Int, Int) {
 
   (left, right)
 }
+
+// Returns the position in `rods()` of the rod that a hook hangs straight from.
+pub fn Load.rod_with(self, hook: Size) -> Size? {
+  @rods().find_where(rod => rod.arms.any(arm => arm.load == :hook(hook)))
+}

@@ -33,6 +33,7 @@ test "hooks and rods are listed in order" {
   whole = Load.rod(branching())
   expect whole.hooks() == [0, 1, 2]
   expect whole.rods().map(rod => rod.arms[0].mark) == [-3, -2]
+  expect whole.rod_with(0) == 0 and whole.rod_with(2) == 1 and whole.rod_with(3) is none
 }
 
 test "the extent takes in the lower rods" { expect Load.rod(branching()).extent() == (-3, 3) }

@@ -7,6 +7,8 @@ pub const strong = Style { bold: true }
 pub const faint = Style { color: :numbered(245) }
 pub const wood = Style { color: :numbered(137) }
 pub const tilted = Style { color: :numbered(172), bold: true }
+pub const left_side = Style { color: :numbered(33), bold: true }
+pub const right_side = Style { color: :numbered(170), bold: true }
 pub const gold = Style { color: :numbered(178), bold: true }
 pub const level = Style { color: :numbered(35), bold: true }
 

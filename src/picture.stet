@@ -5,8 +5,15 @@ import ./mobile { Load, Rod, Weight }
 import ./palette
 import ./swing { Tilt }
 
-// `tilts` has an entry for each rod, in the order of `Load.rods`.
-pub data Picture { layout: Layout, hung: [Weight?], tilts: [Tilt] }
+// `tilts` has an entry for each rod, in the order of `Load.rods`. With `colors_sides`, the two
+// sides of the selected rod have the colors of their sums in the help.
+pub data Picture {
+  layout: Layout,
+  hung: [Weight?],
+  tilts: [Tilt],
+  selected_rod: Size? = none,
+  colors_sides: Bool = false,
+}
 
 pub fn hook_letter(hook: Size) -> Char { Char(u8(Int('A') + hook)) }
 
@@ -28,8 +35,8 @@ fn Picture.draw_load(
     :hook(hook) => @draw_hook(edit frame, hook, column, row)
     :rod(rod) => {
       line = @layout.line(rod, column, row, @tilts[rods_drawn])
+      @draw_rod(edit frame, rod, line, @selected_rod == rods_drawn)
       rods_drawn += 1
-      @draw_rod(edit frame, rod, line)
       for arm in rod.arms {
         offset = arm.mark * @layout.mark_width
         top = line.row_at(offset)
@@ -46,7 +53,7 @@ fn draw_string(edit frame: Frame, column: Int, top: Int, end: Int) {
 }
 
 // A level rod is a solid bar and a tilted one is dotted, so they differ even without color.
-fn Picture.draw_rod(self, edit frame: Frame, rod: Rod, line: Line) {
+fn Picture.draw_rod(self, edit frame: Frame, rod: Rod, line: Line, is_selected: Bool) {
   is_bare = Load.rod(rod).weight(@hung) == 0
   style = if is_bare {
     palette.wood
@@ -57,16 +64,20 @@ fn Picture.draw_rod(self, edit frame: Frame, rod: Rod, line: Line) {
   }
 
   for offset in line.first * @layout.mark_width..=line.last * @layout.mark_width {
+    side_style = if offset < 0 { palette.left_side } else { palette.right_side }
+    ink = if is_selected and @colors_sides { side_style } else { style }
     if line.fall == 0 {
-      frame.put(line.column + offset, line.row, "━", style)
+      frame.put(line.column + offset, line.row, "━", ink)
     } else {
-      draw_dots(edit frame, line, offset, style)
+      draw_dots(edit frame, line, offset, ink)
     }
   }
 
   for mark in line.first..=line.last {
     offset = mark * @layout.mark_width
-    if mark == 0 {
+    if mark == 0 and is_selected {
+      frame.put(line.column - 1, line.row, "[●]", palette.strong)
+    } else if mark == 0 {
       frame.put(line.column, line.row, "●", style)
     } else {
       ink = if rod.arms.any(arm => arm.mark == mark) { palette.strong } else { palette.faint }

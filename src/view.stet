@@ -1,7 +1,9 @@
-// The whole screen. From the top, it has the ceiling, the mobile, a prompt, the tray and the keys.
+// The whole screen. From the top, it has the ceiling, the mobile, the help, a prompt, the tray and
+// the keys.
 import extra/term_ui as ui
 import extra/tui { Frame, Run, Style }
 import ./app { App }
+import ./help
 import ./keys
 import ./layout { Layout }
 import ./levels
@@ -18,8 +20,9 @@ pub fn show(edit app: App) {
   ui.canvas((edit frame) => draw(edit frame, app))
   if app.is_animating() and ui.every("frame", swing.frame_time) { app.next_frame() }
   ui.intercept_keys(event => {
-    :key(key, :plain | :shift) = event else return false
-    if key is :char('q' | 'Q') { ui.quit() } else { keys.press(edit app, key) }
+    :key(key, mods) = event else return false
+    if mods is not (:plain | :shift) { return false }
+    if key is :char('q' | 'Q') { ui.quit() } else { keys.press(edit app, key, mods) }
     true
   })
 }
@@ -32,10 +35,19 @@ fn draw(edit frame: Frame, app: App) {
 
   var air = Frame.new((frame.columns, desk - 1))
   tilts = app.tilts()
-  Picture { layout: fitted, hung: app.game.hung, tilts }.draw(edit air, whole)
+  mobile = Picture {
+    layout: fitted,
+    hung: app.game.hung,
+    tilts,
+    selected_rod: app.selected_rod,
+    colors_sides: app.shows_help,
+  }
+
+  mobile.draw(edit air, whole)
   frame.put_frame(0, 1, air)
 
   draw_ceiling(edit frame, app, fitted.column)
+  if app.shows_help { put_centered(edit frame, desk, sums(app)) }
   put_centered(edit frame, desk + 1, [prompt(app)])
   draw_tray(edit frame, app, desk + 2)
   put_centered(edit frame, desk + 5, key_hints())
@@ -62,6 +74,16 @@ fn draw_ceiling(edit frame: Frame, app: App, string_column: Int) {
   }
 }
 
+fn sums(app: App) -> List<Run> {
+  rod = app.rods()[app.selected_rod]
+  hung = app.game.hung
+  [
+    Run { text: "Left: {help.sum_text(rod, :left, hung)}", style: palette.left_side },
+    Run { text: "  {help.comparison(rod.heavy_side(hung))}  ", style: palette.strong },
+    Run { text: "Right: {help.sum_text(rod, :right, hung)}", style: palette.right_side },
+  ]
+}
+
 fn prompt(app: App) -> Run {
   if app.notice is some(notice) {
     text = match notice {
@@ -85,6 +107,10 @@ fn prompt(app: App) -> Run {
 
   if app.picked is some(weight) {
     return Run { text: "Hang the {weight}: press a hook's letter." }
+  }
+
+  if app.shows_help {
+    return Run { text: help.verdict(app.rods()[app.selected_rod].heavy_side(app.game.hung)) }
   }
 
   if app.game.is_tray_empty() {
@@ -124,7 +150,14 @@ fn draw_tray(edit frame: Frame, app: App, row: Int) {
 }
 
 fn key_hints() -> List<Run> {
-  hints = [("R", "restart"), ("N", "new"), ("+ -", "level"), ("Q", "quit")]
+  hints = [
+    ("H", "help"),
+    ("Tab", "rod"),
+    ("R", "restart"),
+    ("N", "new"),
+    ("+ -", "level"),
+    ("Q", "quit"),
+  ]
   var runs = List<Run>()
   for (key, action) in hints {
     runs.push(Run { text: " {key}", style: palette.strong })

@@ -37,7 +37,7 @@ test "the first screen has the mobile, the tray and what to do" {
   var player = Player(0)
   screen = player.look()
   expect screen.starts_with("━ 1. Seesaw ━") and screen.contains("Press a weight's number")
-  expect screen.contains(" 1━━━━━━━━━━━━●━━━━━━━━━━━━1━━━━━━━━━━━━2━━━━━━━━━━━━3\n")
+  expect screen.contains(" 1━━━━━━━━━━━[●]━━━━━━━━━━━1━━━━━━━━━━━━2━━━━━━━━━━━━3\n")
   expect screen.contains("(A)") and screen.contains("(B)") and tray(screen) == "▌▐1▌▐3▌▐"
 }
 
@@ -134,5 +134,37 @@ test "N always brings a different puzzle of the same level" {
   for _ in 0..=levels.deal_count {
     before = player.app.game.puzzle
     expect player.press("n").contains("1. Seesaw") and player.app.game.puzzle != before
+  }
+}
+
+fn help_row(screen: Str) -> Text { screen.lines()[18].trim() }
+
+test "the help key shows and hides the sums, which follow each move" {
+  var player = Player(0)
+  key = each("h", "H", "?")
+  expect help_row(player.press(key)) == "Left: nothing = 0  =  Right: nothing = 0"
+  expect help_row(player.press("1a3b")) == "Left: 1 × 1 = 1  <  Right: 3 × 3 = 9"
+  expect player.look().contains("The right side has more")
+  expect help_row(player.press(key)) == ""
+}
+
+// This puzzle has a rod at 2 on the left, with hooks at 1 and 2, and then a hook at 2 on the right.
+test "the help is for the rod that was used last, or the one that Tab or an arrow selects" {
+  var player = Player(4)
+  lower = "Left: 1 × 1 = 1  <  Right: 2 × 2 = 4"
+  expect help_row(player.press("h3c1a2b")) == lower
+  key = each("\t", "\x1b[Z", "\x1b[A", "\x1b[B", "\x1b[C", "\x1b[D")
+  expect help_row(player.press(key)) == "Left: (1+2) × 2 = 6  =  Right: 3 × 2 = 6"
+  expect player.wait().contains("━[●]━")
+  expect help_row(player.press(key)) == lower and not player.look().contains("━[●]━")
+}
+
+test "in every puzzle, the letters reach every hook and the sums fit the narrowest screen" {
+  set_time_limit(120s)
+  var player = Player(each(0..level_count), each(0..levels.deal_count))
+  expect player.press("h" + player.solution_keys()).contains("You balanced it!")
+  for _ in player.app.rods() {
+    player.app.move_selection(1)
+    expect tui.row_width(sums(player.app)) <= least_columns
   }
 }
