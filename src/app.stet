@@ -2,6 +2,7 @@
 import ./game { Game }
 import ./levels { Deal, Level, deal_count, level_count }
 import ./mobile { Rod, Weight }
+import ./party { party_frames }
 import ./swing { Tilt, swing_frames }
 
 // Why the last key did nothing.
@@ -20,7 +21,7 @@ pub type App {
   pub notice: Notice? = none,
   // Each rod's tilt when the last move was made, and the frames that have been shown since.
   tilts_at_move: List<Tilt>,
-  frame: Size = swing_frames,
+  pub readonly frame: Size = swing_frames,
 }
   // A weight that's picked stays in the tray until it's hung.
   claim if @picked is some(weight) { @game.in_tray(weight) > 0 }
@@ -37,7 +38,9 @@ pub fn App.tilts(self) -> List<Tilt> {
   List.filled_by(rods.size, at => swing.tilt_at(rods[at], @game.hung, @tilts_at_move[at], @frame))
 }
 
-pub fn App.is_animating(self) -> Bool { @frame < swing_frames }
+pub fn App.is_animating(self) -> Bool {
+  @frame < swing_frames or (@game.is_won() and @frame < party_frames)
+}
 
 pub fn App.next_frame(edit self) { @frame += 1 }
 

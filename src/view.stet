@@ -8,6 +8,7 @@ import ./keys
 import ./layout { Layout }
 import ./levels
 import ./palette
+import ./party
 import ./picture { Picture }
 import ./swing
 
@@ -34,6 +35,7 @@ fn draw(edit frame: Frame, app: App) {
   if frame.columns < least_columns { return ask_for_room(edit frame) }
 
   var air = Frame.new((frame.columns, desk - 1))
+  if app.game.is_won() { party.draw_confetti(edit air, app.frame) }
   tilts = app.tilts()
   mobile = Picture {
     layout: fitted,
@@ -49,7 +51,12 @@ fn draw(edit frame: Frame, app: App) {
   draw_ceiling(edit frame, app, fitted.column)
   if app.shows_help { put_centered(edit frame, desk, sums(app)) }
   put_centered(edit frame, desk + 1, [prompt(app)])
-  draw_tray(edit frame, app, desk + 2)
+  if app.game.is_won() {
+    party.draw_banner(edit frame, desk + 2, app.frame)
+  } else {
+    draw_tray(edit frame, app, desk + 2)
+  }
+
   put_centered(edit frame, desk + 5, key_hints())
 }
 

@@ -168,3 +168,23 @@ test "in every puzzle, the letters reach every hook and the sums fit the narrowe
     expect tui.row_width(sums(player.app)) <= least_columns
   }
 }
+
+const banner_top = "█▀▀▄ ▄▀▀▄ █    ▄▀▀▄"
+
+test "a win brings a banner and confetti, which clears away" {
+  var player = Player(0)
+  expect player.press("3a1b").contains(banner_top)
+  for _ in 0..40 { player.app.next_frame() }
+  expect player.look().contains("◆")
+
+  afterward = player.wait()
+  expect afterward.contains(banner_top) and afterward.count("★") == 1
+  expect not ["*", "•", "▪", "◆", "~"].any(piece => afterward.contains(piece))
+}
+
+test "there's no party for a wrong arrangement, or once a weight is taken down" {
+  var player = Player(0)
+  _ = player.press(each("1a3b", "3a1bb"))
+  for _ in 0..40 { player.app.next_frame() }
+  expect not player.look().contains(banner_top) and not player.look().contains("◆")
+}
