@@ -5,8 +5,8 @@ import ./mobile { Rod, Weight }
 import ./party { party_frames }
 import ./swing { Tilt, swing_frames }
 
-// Why the last key did nothing.
-pub type Notice = no_such_weight(Weight) | already_hung(Weight) | pick_first
+// A reply to the last key, which is shown until the next one.
+pub type Notice = no_such_weight(Weight) | already_hung(Weight) | pick_first | confirm_quit
 
 pub type App {
   pub readonly level: Level,

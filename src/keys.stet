@@ -4,9 +4,14 @@ import ./app { App }
 import ./levels { Level }
 import ./mobile { Weight }
 
-pub fn press(edit app: App, key: Key, mods: Mods) {
-  app.notice = none
+pub type Outcome = carry_on | quit
+
+pub fn press(edit app: App, key: Key, mods: Mods) -> Outcome {
+  previous_notice = app.notice.take()
   match key {
+    // Q is right beside 1, 2 and A, and a slip shouldn't cost a child their stars.
+    :char('q' | 'Q') if previous_notice == :confirm_quit => return :quit
+    :char('q' | 'Q') => app.notice = :confirm_quit
     :char(char) => type_char(edit app, char.lower_ascii())
     :enter if app.game.is_won() => app.move_on()
     :tab => app.move_selection(if mods.has_shift { -1 } else { 1 })
@@ -15,6 +20,8 @@ pub fn press(edit app: App, key: Key, mods: Mods) {
     :escape | :backspace => app.put_back()
     else => {}
   }
+
+  :carry_on
 }
 
 fn type_char(edit app: App, char: Char) {

@@ -23,7 +23,7 @@ pub fn show(edit app: App) {
   ui.intercept_keys(event => {
     :key(key, mods) = event else return false
     if mods is not (:plain | :shift) { return false }
-    if key is :char('q' | 'Q') { ui.quit() } else { keys.press(edit app, key, mods) }
+    if keys.press(edit app, key, mods) is :quit { ui.quit() }
     true
   })
 }
@@ -97,6 +97,7 @@ fn prompt(app: App) -> Run {
       :no_such_weight(weight) => "This puzzle has no {weight}. Pick a weight from the tray."
       :already_hung(weight) => "The {weight} is hanging up. Press its letter to take it down."
       :pick_first => "Pick a weight first: press its number."
+      :confirm_quit => "Press Q again to quit, or carry on playing."
     }
 
     return Run { text, style: palette.tilted }

@@ -188,3 +188,11 @@ test "there's no party for a wrong arrangement, or once a weight is taken down" 
   for _ in 0..40 { player.app.next_frame() }
   expect not player.look().contains(banner_top) and not player.look().contains("◆")
 }
+
+test "it takes two Qs in a row to quit" {
+  var player = Player(0)
+  expect player.press("q").contains("Press Q again") and not player.session.has_quit()
+  expect player.press("1q").contains("Press Q again") and not player.session.has_quit()
+  _ = player.press("Q")
+  expect player.session.has_quit()
+}
