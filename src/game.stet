@@ -31,7 +31,8 @@ pub fn Game.is_tray_empty(self) -> Bool {
 
 // Hangs a weight from the tray. Whatever was on the hook goes back there.
 pub fn Game.hang(edit self, weight: Weight, hook: Size) {
-  require hook < @hung.size and @in_tray(weight) > 0
+  require hook < @hung.size
+  proved require @in_tray(weight) > 0
   claim @puzzle == old @puzzle
   claim every at, entry in @hung {
     entry == if at == hook { weight } else { (old @hung)[at] }
