@@ -1,4 +1,5 @@
 // These tests play the game through its keys and its screen, with no terminal.
+import ./mobile { Weight }
 import ./levels { Deal, Level, level_count }
 
 type Player { app: App, session: ui.Session }
@@ -195,4 +196,44 @@ test "it takes two Qs in a row to quit" {
   expect player.press("1q").contains("Press Q again") and not player.session.has_quit()
   _ = player.press("Q")
   expect player.session.has_quit()
+}
+
+type Slot = Int where 0 <= it < 7
+type Step = hang(Slot, Slot) | pick(Weight) | use_hook(Slot) | other(u8) | character(Char) | pause
+
+const other_keys = ["h", "\t", "\x1b[D", "\r", "\x7f", "r", "n", "+", "-", "q"]
+
+fn Player.take_step(edit self, step: Step) -> Text {
+  weights = @app.game.puzzle.weights()
+  match step {
+    :hang(slot, hook) => @press("{weights[slot % weights.size]}{picture.hook_letter(hook)}")
+    :pick(weight) => @press("{weight}")
+    :use_hook(hook) => @press("{picture.hook_letter(hook)}")
+    :other(choice) => @press(other_keys[choice % other_keys.size])
+    :character(char) => @press("{char}")
+    :pause => {
+      @session.advance(swing.frame_time)
+      @look()
+    }
+  }
+}
+
+test "whatever is pressed, each weight is on the screen once, and just the balanced rods end up level" (
+  level: Level,
+  deal: Deal,
+  steps: List<Step>,
+) {
+  set_time_limit(120s)
+  var player = Player(level, deal)
+  for step in steps.first_items(40) {
+    screen = player.take_step(step)
+    weights = player.app.game.puzzle.weights()
+    for weight in 1..=9 {
+      expect screen.count("▐ {weight} ▌") == weights.count(other => other == weight)
+    }
+  }
+
+  screen = player.wait()
+  balanced = player.app.rods().count(rod => rod.heavy_side(player.app.game.hung) is none)
+  expect screen.count("━●━") + screen.count("━[●]━") == balanced
 }
