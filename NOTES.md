@@ -2,7 +2,7 @@
 
 ## Open questions
 - **May a rod swing on its way to its new tilt?** The spec wants rods to "tip and settle", and also
-  to dip toward the heavier side. Here a rod takes up to a third of a second to get over to its
+  to dip toward the heavier side. Here a rod takes up to a fifth of a second to get over to its
   heavier side, and then bounces on that side only. Even on the way, it's never drawn level.
 - **Does a rod with nothing on it balance?** Here it does, since 0 equals 0, so it hangs level.
 
@@ -14,3 +14,14 @@
 5. No weight is ever lost or doubled: each is in the tray or on one hook.
 6. The help shows the real multiplication for the rod that I selected.
 7. I can see every hook, weight and mark, however the rods tilt.
+
+## Other rules
+- Hanging a weight on a full hook sends the one that was there back to the tray.
+- Some puzzles have more hooks than weights, and those hooks may stay empty.
+- A level rod is a solid bar, and a tilted one is dotted. The further out it is, the more it dips.
+- Using a hook's letter selects the rod that it hangs from.
+- Typing a number that isn't in the tray puts back the weight that was picked.
+- Every level is open from the start. Changing level or puzzle takes the weights down.
+- A level's star is earned by winning any of its puzzles. Nothing is saved, so stars last one run.
+- After the last level, Enter deals another puzzle of that level.
+- A window that's too small for the puzzle, or under 72 columns, asks to be made bigger.
