@@ -55,6 +55,7 @@ pub fn Rod.pulls(self, hung: [Weight?]) -> (Int, Int) {
 
   var left = 0, right = 0
   for done, arm in @arms {
+    // The two totals differ by the turning of the arms so far.
     invariant right - left == @arms[..done].sum(past => past.mark * weight_beneath(past.load, hung))
 
     pull = arm.mark.abs() * arm.load.weight(hung)
