@@ -50,17 +50,48 @@ pub fn Layout.of(whole: Load, columns: Int, rows: Int) -> Layout? {
   var dip_rows = 1
   while dip_rows < rows / 5 and rows_needed(tier_count, dip_rows + 1) <= rows { dip_rows += 1 }
 
-  // Rows that are left over go to make all the strings longer.
+  // A long rod can still reach up to the one above it. Then they all tilt less, on longer strings.
+  column = (columns - (right + left) * mark_width) / 2
+  loop {
+    layout = fill_rows(rows, tier_count, column, mark_width, dip_rows)
+    if dip_rows == 1 or whole.rods().all(rod => layout.keeps_clear_of(rod)) { return layout }
+    dip_rows -= 1
+  }
+}
+
+// Rows that are left over go to make all the strings longer.
+fn fill_rows(rows: Int, tier_count: Int, column: Int, mark_width: Int, dip_rows: Int) -> Layout {
   spare_rows = rows - rows_needed(tier_count, dip_rows)
   slack = spare_rows / (tier_count + 1)
   Layout {
-    column: (columns - (right + left) * mark_width) / 2,
+    column,
     row: dip_rows + spare_rows - slack * tier_count,
     mark_width,
     dip_rows,
     rod_drop: least_rod_drop(dip_rows) + slack,
     hook_drop: least_hook_drop + slack,
   }
+}
+
+// A rod's dots can spill into the next row, and would hide another rod's mark there.
+const least_rows_apart = 2
+
+// Returns whether the rods that hang from this one stay well below it, however they all tilt.
+fn Layout.keeps_clear_of(self, rod: Rod) -> Bool {
+  for arm in rod.arms {
+    :rod(lower_rod) = arm.load else continue
+    for (upper_tilt, lower_tilt) in [(-100, 100), (100, -100)] {
+      upper = @line(rod, 0, 0, upper_tilt)
+      lower = @line(lower_rod, 0, upper.row_at(arm.mark * @mark_width) + @rod_drop, lower_tilt)
+      for mark in lower.first..=lower.last {
+        mark_above = arm.mark + mark
+        gap = lower.row_at(mark * @mark_width) - upper.row_at(mark_above * @mark_width)
+        if upper.first <= mark_above <= upper.last and gap < least_rows_apart { return false }
+      }
+    }
+  }
+
+  true
 }
 
 // A rod as it's drawn. `column` and `row` are where it hangs, and its ends are at the marks `first`

@@ -1,0 +1,139 @@
+// Reads a mobile off the screen as a child would, by following the strings down from the top.
+//
+// It's told nothing about the puzzle, and uses none of the code that draws it. A test fails here if
+// a mark, a hook or a weight can't be made out.
+import extra/tui { Frame, Style }
+import ./mobile { Arm, Load, Rod, Side, Weight }
+
+// `dip` is the side that's down, or none if the rod looks level.
+pub data SeenRod { rod: Rod, dip: Side? }
+
+// Each of `rods` comes just before those that hang beneath it.
+pub data SeenMobile { whole: Load, hung: List<Weight?>, rods: List<SeenRod> }
+
+// The mobile hangs from the top of the rows `first_row..end_row`, and nothing else is in them.
+pub fn read_mobile(frame: Frame, first_row: Size, end_row: Size) -> SeenMobile {
+  var reader = Reader { cells: frame.runs()[first_row..end_row].map(runs => cells_of(runs)) }
+  column = reader.cells[0].find_where(cell => cell.char == '│') else panic("there's no string")
+  (whole, rods) = reader.read_load(column, 0)
+  SeenMobile { whole, hung: reader.hung, rods }
+}
+
+data Cell { char: Char, style: Style }
+
+fn cells_of(runs: [tui.Run]) -> List<Cell> {
+  runs.flat_map(run => run.text.char_list().map(char => Cell { char, style: run.style }))
+}
+
+type Reader { cells: List<List<Cell>>, hung: List<Weight?> = [], mark_width: Int? = none }
+
+fn Reader.at(self, column: Int, row: Int) -> Char {
+  line = @cells.get(row) else return ' '
+  line.get(column)?.char else ' '
+}
+
+// Follows the string that starts here.
+fn Reader.read_load(edit self, column: Int, top: Int) -> (Load, List<SeenRod>) {
+  var row = top
+  while @at(column, row) == '│' { row += 1 }
+  expect row > top
+
+  if @at(column, row) == '●' { @read_rod(column, row) } else { (@read_hook(column, row), []) }
+}
+
+fn Reader.read_hook(edit self, column: Int, row: Int) -> Load {
+  hook = "ABCDEFG".char_list().find(@at(column, row)) else panic("a hook's letter is hidden")
+  @hung.grow_to(hook + 1, none)
+  if @at(column - 1, row) == '(' and @at(column + 1, row) == ')' { return :hook(hook) }
+
+  expect @at(column - 2, row) == '▗' and @at(column + 2, row) == '▖'
+  expect @at(column - 2, row + 2) == '▝' and @at(column + 2, row + 2) == '▘'
+  @hung[hook] = Weight(@at(column, row + 1).to_digit(10) else panic("a weight's number is hidden"))
+  :hook(hook)
+}
+
+fn Reader.read_rod(edit self, column: Int, row: Int) -> (Load, List<SeenRod>) {
+  (left, right) = (@read_half(column, row, -1), @read_half(column, row, 1))
+  var arms = List<Arm>(), beneath = List<SeenRod>()
+  for place in left.marks.reversed() + right.marks {
+    // The marks are evenly spaced, and as far apart as on every other rod.
+    @mark_width = @mark_width else (place.column - column) / place.mark
+    expect (place.column - column) % place.mark == 0
+    expect (place.column - column) / place.mark == @mark_width
+
+    if @at(place.column, place.row + 1) != '│' { continue }
+    (load, rods) = @read_load(place.column, place.row + 1)
+    arms.push(Arm { mark: place.mark, load })
+    beneath.append(rods)
+  }
+
+  rod = Rod { arms }
+  (:rod(rod), [SeenRod { rod, dip: dip_of(left, row, right) }] + beneath)
+}
+
+data Place { mark: Int, column: Int, row: Int }
+
+// A cell of the bar between a rod's marks.
+data Stroke { cell: Cell, row: Int }
+
+// One side of a rod, from its string outward.
+data Half { marks: List<Place> = [], strokes: List<Stroke> = [] }
+
+fn is_bar(char: Char) -> Bool { char is '━' | '⠁'..='⣿' }
+
+// Walks along a rod from its string, where `step` is -1 for left and 1 for right. The rod ends at
+// its last mark, though the rod above may come close enough to lead on from there.
+fn Reader.read_half(self, string_column: Int, string_row: Int, step: Int) -> Half {
+  var half = Half {}, since_mark = List<Stroke>(), column = string_column, row = string_row
+  if @at(column + step, row) is '[' | ']' { column += step }
+  loop {
+    column += step
+    near = [row, row - 1, row + 1]
+    number = half.marks.size + 1
+    if near.first_where(other => @at(column, other).to_digit(10) == number) is some(mark_row) {
+      row = mark_row
+      half.marks.push(Place { mark: step * number, column, row })
+      half.strokes.append(replace(edit since_mark, []))
+    } else {
+      row = near.first_where(other => is_bar(@at(column, other))) else return half
+      since_mark.push(Stroke { cell: @cells[row][column], row })
+    }
+  }
+}
+
+// Unicode's numbers for a Braille character's left and right dots, from the top down.
+const dot_numbers: [[Int; 4]; 2] = [[1, 2, 3, 7], [4, 5, 6, 8]]
+
+// Returns how many dots down the screen a dotted stroke's top edge is, at its left and its right.
+fn Stroke.depths(self) -> List<Int> {
+  dot_numbers.filter_map(numbers => {
+    down = try numbers.find_where(number => ((Int(@cell.char) >> (number - 1)) & 1) == 1)
+    4 * @row + down
+  })
+}
+
+// A rod has to be solid and in one row, or else dotted and sloping one way from end to end.
+fn dip_of(left: Half, string_row: Int, right: Half) -> Side? {
+  rows = left.marks.reversed().map(place => place.row)
+    + [string_row]
+    + right.marks.map(place => place.row)
+  fall = (rows[rows.size - 1] - rows[0]).sign()
+  strokes = left.strokes.reversed() + right.strokes
+  expect strokes.all(stroke => (stroke.cell.char == '━') == (fall == 0))
+  expect only_falls(rows, fall)
+  if fall == 0 { return none }
+
+  depths = strokes.flat_map(stroke => stroke.depths())
+  expect only_falls(depths, fall) and depths.first() != depths.last()
+  if fall < 0 { :left } else { :right }
+}
+
+// Returns whether the numbers only ever change in the direction of `fall`, which is -1, 0 or 1.
+fn only_falls(numbers: [Int], fall: Int) -> Bool {
+  for at in 1..numbers.size {
+    change = (numbers[at] - numbers[at - 1]).sign()
+    if change != 0 and change != fall { return false }
+  }
+
+  true
+}
