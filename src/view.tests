@@ -1,6 +1,8 @@
 // These tests play the game through its keys and its screen, with no terminal.
-import ./mobile { Weight }
 import ./levels { Deal, Level, level_count }
+import ./mobile { Side, Weight }
+import ./plain { heavier_side }
+import ./reading { SeenMobile, read_mobile }
 
 type Player { app: App, session: ui.Session }
 
@@ -8,9 +10,20 @@ fn Player.new(level: Level, deal: Deal = 0, size: (Int, Int) = (80, 24)) -> Play
   Player { app: App.new(level, deal), session: ui.Session.new(size) }
 }
 
-fn Player.look(edit self) -> Text {
-  @session.render((edit provider) => with ui.View = edit provider { show(edit @app) }).text()
+fn Player.render(edit self) -> Frame {
+  @session.render((edit provider) => with ui.View = edit provider { show(edit @app) })
 }
+
+fn Player.look(edit self) -> Text { @render().text() }
+
+// The mobile is between the ceiling and the help.
+fn Player.mobile(edit self) -> SeenMobile {
+  frame = @render()
+  read_mobile(frame, 1, frame.rows - 6)
+}
+
+// Returns the side of each rod that's down on the screen.
+fn Player.dips(edit self) -> List<Side?> { @mobile().rods.map(seen => seen.dip) }
 
 // Returns the screen just after these keys.
 fn Player.press(edit self, typed: Str) -> Text {
@@ -26,6 +39,32 @@ fn Player.wait(edit self) -> Text {
   }
 
   @look()
+}
+
+// These expect what NOTES.md says of the rods, and judge by nothing but what's on the screen.
+fn Player.expect_no_false_level(edit self) {
+  mobile = @mobile()
+  for seen in mobile.rods {
+    expect seen.dip is not none or heavier_side(seen.rod, mobile.hung) is none
+  }
+}
+
+fn Player.expect_true_dips_soon(edit self) {
+  for _ in 0..20 {
+    @expect_no_false_level()
+    @session.advance(10ms)
+  }
+
+  mobile = @mobile()
+  for seen in mobile.rods {
+    if heavier_side(seen.rod, mobile.hung) is some(side) { expect seen.dip == side }
+  }
+}
+
+fn Player.expect_true_dips_at_rest(edit self) {
+  _ = @wait()
+  mobile = @mobile()
+  for seen in mobile.rods { expect seen.dip == heavier_side(seen.rod, mobile.hung) }
 }
 
 fn tray(screen: Str) -> Text {
@@ -54,6 +93,32 @@ test "a rod tips after a move, and then the screen rests" {
   var player = Player(0)
   start = player.press("3a")
   expect player.wait() != start and player.app.tilts() == [-85]
+}
+
+test "a rod is shown dipping to the side with more weight times distance" {
+  var player = Player(0)
+  (keys, dip) = each(("3a", Side.left), ("1a", :left), ("1b", :right), ("1a3b", :right))
+  _ = player.press(keys)
+  _ = player.wait()
+  expect player.dips() == [dip]
+}
+
+// This puzzle has a rod at 2 on the left, with hooks at 1 and 2, and then a hook at 2 on the right.
+test "each rod is shown at its own tilt, which counts the weights on the rods beneath it" {
+  var player = Player(4)
+  cases: List<(Text, List<Side?>)> = [
+    ("3c", [:right, none]),
+    ("2a", [:right, :left]),
+    ("1b", [none, none]),
+    ("c", [:left, none]),
+    ("a", [:left, :right]),
+    ("r", [none, none]),
+  ]
+  for (keys, dips) in cases {
+    _ = player.press(keys)
+    _ = player.wait()
+    expect player.dips() == dips
+  }
 }
 
 test "a move in mid-swing doesn't make the rod jump" {
@@ -105,6 +170,23 @@ fn Player.solution_keys(self) -> Text {
   }
 
   typed
+}
+
+test "at every level, the rods dip truly within a fifth of a second of each move, and at rest" {
+  set_time_limit(120s)
+  var player = Player(each(0..level_count))
+  weights = player.app.game.puzzle.weights()
+
+  // This fills the hooks in the tray's order, and then empties them, which swings rods both ways.
+  moves = List.filled_by(weights.size, at => "{weights[at]}{picture.hook_letter(at)}")
+    + List.filled_by(weights.size, at => "{picture.hook_letter(at)}")
+  for keys in moves + [player.solution_keys()] {
+    _ = player.press(keys)
+    player.expect_true_dips_soon()
+    player.expect_true_dips_at_rest()
+  }
+
+  expect player.dips().all(dip => dip is none) and player.look().contains("You balanced it!")
 }
 
 test "Enter moves on only after a win, and each level's first win earns a star" {
@@ -218,7 +300,7 @@ fn Player.take_step(edit self, step: Step) -> Text {
   }
 }
 
-test "whatever is pressed, each weight is on the screen once, and just the balanced rods end up level" (
+test "whatever is pressed, each weight is on the screen once, and each rod dips truly" (
   level: Level,
   deal: Deal,
   steps: List<Step>,
@@ -231,9 +313,12 @@ test "whatever is pressed, each weight is on the screen once, and just the balan
     for weight in 1..=9 {
       expect screen.count("▐ {weight} ▌") == weights.count(other => other == weight)
     }
+
+    player.expect_no_false_level()
   }
 
-  screen = player.wait()
-  balanced = player.app.rods().count(rod => rod.heavy_side(player.app.game.hung) is none)
-  expect screen.count("━●━") + screen.count("━[●]━") == balanced
+  player.expect_true_dips_soon()
+  player.expect_true_dips_at_rest()
+  mobile = player.mobile()
+  expect mobile.whole == player.app.game.puzzle.whole and mobile.hung == player.app.game.hung
 }
