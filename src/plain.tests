@@ -1,8 +1,8 @@
-// The spec's rule for a rod, in its own words. It shares no code with the program, which it checks.
+// The spec's rules for a rod, written plainly. They share no code with the program.
 import ./mobile { Load, Rod, Side, Weight }
 
 // Returns the weights that hang from a load, from left to right.
-pub fn weights_on(load: Load, hung: [Weight?]) -> List<Int> {
+fn weights_on(load: Load, hung: [Weight?]) -> List<Int> {
   match load {
     :hook(hook) => if hung[hook] is some(weight) { [weight] } else { [] }
     :rod(rod) => rod.arms.flat_map(arm => weights_on(arm.load, hung))
@@ -19,4 +19,20 @@ pub fn heavier_side(rod: Rod, hung: [Weight?]) -> Side? {
   }
 
   if left > right { :left } else if left < right { :right } else { none }
+}
+
+// Returns the multiplication on one side of a rod, as README.md shows it.
+pub fn multiplication(rod: Rod, side: Side, hung: [Weight?]) -> Text {
+  var products = List<Text>(), total = 0
+  for arm in rod.arms {
+    distance = if side is :left { -arm.mark } else { arm.mark }
+    weights = weights_on(arm.load, hung)
+    if distance < 0 or weights.is_empty() { continue }
+
+    added = weights.map(weight => "{weight}").join("+")
+    products.push(if weights.size > 1 { "({added}) × {distance}" } else { "{added} × {distance}" })
+    total += weights.sum() * distance
+  }
+
+  if products.is_empty() { "nothing = 0" } else { "{products.join(" + ")} = {total}" }
 }

@@ -2,11 +2,12 @@
 //
 // It's told nothing about the puzzle, and uses none of the code that draws it. A test fails here if
 // a mark, a hook or a weight can't be made out.
-import extra/tui { Frame, Style }
+import extra/tui { Color, Frame, Style }
 import ./mobile { Arm, Load, Rod, Side, Weight }
 
-// `dip` is the side that's down, or none if the rod looks level.
-pub data SeenRod { rod: Rod, dip: Side? }
+// `dip` is the side that's down, or none if the rod looks level. `colors` has the color of its
+// bar on the left, and on the right.
+pub data SeenRod { rod: Rod, dip: Side?, is_selected: Bool, colors: (Color, Color) }
 
 // Each of `rods` comes just before those that hang beneath it.
 pub data SeenMobile { whole: Load, hung: List<Weight?>, rods: List<SeenRod> }
@@ -67,8 +68,14 @@ fn Reader.read_rod(edit self, column: Int, row: Int) -> (Load, List<SeenRod>) {
     beneath.append(rods)
   }
 
-  rod = Rod { arms }
-  (:rod(rod), [SeenRod { rod, dip: dip_of(left, row, right) }] + beneath)
+  seen = SeenRod {
+    rod: Rod { arms },
+    dip: dip_of(left, row, right),
+    is_selected: @at(column - 1, row) == '[' and @at(column + 1, row) == ']',
+    colors: (left.color(), right.color()),
+  }
+
+  (:rod(seen.rod), [seen] + beneath)
 }
 
 data Place { mark: Int, column: Int, row: Int }
@@ -78,6 +85,12 @@ data Stroke { cell: Cell, row: Int }
 
 // One side of a rod, from its string outward.
 data Half { marks: List<Place> = [], strokes: List<Stroke> = [] }
+
+fn Half.color(self) -> Color {
+  color = @strokes[0].cell.style.color
+  expect @strokes.all(stroke => stroke.cell.style.color == color)
+  color
+}
 
 fn is_bar(char: Char) -> Bool { char is '━' | '⠁'..='⣿' }
 

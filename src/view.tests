@@ -1,7 +1,7 @@
 // These tests play the game through its keys and its screen, with no terminal.
 import ./levels { Deal, Level, level_count }
 import ./mobile { Side, Weight }
-import ./plain { heavier_side }
+import ./plain { heavier_side, multiplication }
 import ./reading { SeenMobile, read_mobile }
 
 type Player { app: App, session: ui.Session }
@@ -242,6 +242,73 @@ test "the help is for the rod that was used last, or the one that Tab or an arro
   expect help_row(player.press(key)) == lower and not player.look().contains("━[●]━")
 }
 
+table Verdict | sign: Str | words: Str {
+  left_dips   | ">"       | "The left side has more weight × distance, so it dips."
+  right_dips  | "<"       | "The right side has more weight × distance, so it dips."
+  level       | "="       | "Both sides have the same weight × distance, so this rod is level."
+}
+
+// Expects the help to be right for the rod that has the brackets, going by what's on the screen.
+// Returns the verdict that's due, though another prompt may be showing in its place.
+fn Player.expect_true_help(edit self) -> Verdict {
+  mobile = @mobile()
+  [selected] = mobile.rods.filter(seen => seen.is_selected) else panic("one rod is selected")
+  verdict: Verdict = match heavier_side(selected.rod, mobile.hung) {
+    some(:left) => :left_dips
+    some(:right) => :right_dips
+    none => :level
+  }
+
+  frame = @render()
+  [left, sign, right] = frame.runs()[frame.rows - 6].filter(run => not run.text.is_blank())
+    else panic("the help has two sums and a sign")
+  expect left.text.trim() == "Left: {multiplication(selected.rod, :left, mobile.hung)}"
+  expect right.text.trim() == "Right: {multiplication(selected.rod, :right, mobile.hung)}"
+  expect sign.text.trim() == verdict.sign
+  for other in Verdict.all {
+    expect other == verdict or not frame.text().contains(other.words)
+  }
+
+  // Each side of that rod has the color of its own sum, and no other rod has either.
+  colors = [left.style.color, right.style.color]
+  expect selected.colors == (colors[0], colors[1]) and colors[0] != colors[1]
+  for seen in mobile.rods {
+    expect seen.is_selected or not (colors.has(seen.colors.0) or colors.has(seen.colors.1))
+  }
+
+  verdict
+}
+
+test "the help names the side that dips, or says that the rod is level" {
+  var player = Player(0)
+  (keys, verdict) = each(("3a", Verdict.left_dips), ("3b", :right_dips), ("", :level))
+  expect player.press("h{keys}").contains(verdict.words) and player.expect_true_help() == verdict
+}
+
+test "at every level, each rod's sums, verdict and colors are true as the hooks fill up" {
+  set_time_limit(120s)
+  var player = Player(each(0..level_count))
+  _ = player.press("h")
+  for hook, weight in player.app.game.puzzle.weights() {
+    _ = player.press("{weight}{picture.hook_letter(hook)}")
+    for _ in player.app.rods() {
+      screen = player.press("\t")
+      verdict = player.expect_true_help()
+      expect screen.contains(
+        if player.app.game.is_won() { "You balanced it!" } else { verdict.words }
+      )
+    }
+  }
+}
+
+test "without the help, a rod is all one color, which is green only when it balances a load" {
+  var player = Player(0)
+  (keys, style) = each(("", palette.wood), ("3a", palette.tilted), ("3a1b", palette.level))
+  _ = player.press("hh{keys}")
+  _ = player.wait()
+  expect player.mobile().rods[0].colors == (style.color, style.color)
+}
+
 test "in every puzzle, the letters reach every hook and the sums fit the narrowest screen" {
   set_time_limit(120s)
   var player = Player(each(0..level_count), each(0..levels.deal_count))
@@ -300,7 +367,7 @@ fn Player.take_step(edit self, step: Step) -> Text {
   }
 }
 
-test "whatever is pressed, each weight is on the screen once, and each rod dips truly" (
+test "whatever is pressed, each weight is on the screen once, and the rods and the help are true" (
   level: Level,
   deal: Deal,
   steps: List<Step>,
@@ -315,6 +382,7 @@ test "whatever is pressed, each weight is on the screen once, and each rod dips 
     }
 
     player.expect_no_false_level()
+    if player.app.shows_help { _ = player.expect_true_help() }
   }
 
   player.expect_true_dips_soon()
