@@ -19,6 +19,20 @@ test "q twice quits, and the terminal is put back" {
   expect Stdout.out.contains("Pick a weight first")
 }
 
+test "Esc puts a weight back, whether the next key comes at once or later" {
+  run_as_written()
+  Stdin.after(1s, "1")
+  if each(true, false) {
+    Stdin.after(2s, "\x1ba")
+  } else {
+    Stdin.after(2s, "\x1b")
+    Stdin.after(3s, "a")
+  }
+
+  Stdin.after(4s, "qq")
+  expect main() == 0 and Stdout.out.contains("Pick a weight first")
+}
+
 test "Ctrl-C isn't a success" {
   run_as_written()
   Stdin.after(1s, "\x03")

@@ -1,6 +1,7 @@
 // These tests play the game through its keys and its screen, with no terminal.
 import ./levels { Deal, Level, level_count }
 import ./mobile { Side, Weight }
+import ./model { Model }
 import ./plain { heavier_side, multiplication }
 import ./reading { SeenMobile, read_mobile }
 
@@ -148,10 +149,19 @@ test "a key that can't be used says why, until the next key" {
   expect player.press("z").contains("Press a weight's number")
 }
 
-test "Backspace puts a weight back, and R takes them all down" {
+test "Esc or Backspace puts a weight back, and R takes them all down" {
   var player = Player(0)
-  expect tray(player.press("1\x7f")) == "▌▐1▌▐3▌▐"
+  expect tray(player.press("1")) == "▌▶▐1▌◀▐3▌▐"
+  expect tray(player.press(each("\x1b", "\x7f"))) == "▌▐1▌▐3▌▐"
+  expect player.press("a").contains("Pick a weight first")
   expect tray(player.press("1a3br")) == "▌▐1▌▐3▌▐"
+  expect tray(player.press("1a3r")) == "▌▐1▌▐3▌▐"
+}
+
+test "a key does nothing with Ctrl held" {
+  var player = Player(0)
+  screen = player.press("3")
+  expect player.press(each("\x01", "\x0e", "\x12")) == screen
 }
 
 test "a small window asks for room, and the game goes on when it has it" {
@@ -240,6 +250,23 @@ test "the help is for the rod that was used last, or the one that Tab or an arro
   expect help_row(player.press(key)) == "Left: (1+2) × 2 = 6  =  Right: 3 × 2 = 6"
   expect player.wait().contains("━[●]━")
   expect help_row(player.press(key)) == lower and not player.look().contains("━[●]━")
+}
+
+// With two rods, the one before is also the one after, so this takes a puzzle with five.
+test "Tab, Right and Down go to the next rod, and Shift-Tab, Left and Up to the one before" {
+  var player = Player(11)
+  (key, order) = each(
+    ("\t", [1, 2, 3, 4, 0]),
+    ("\x1b[C", [1, 2, 3, 4, 0]),
+    ("\x1b[B", [1, 2, 3, 4, 0]),
+    ("\x1b[Z", [4, 3, 2, 1, 0]),
+    ("\x1b[D", [4, 3, 2, 1, 0]),
+    ("\x1b[A", [4, 3, 2, 1, 0]),
+  )
+  for rod in order {
+    _ = player.press(key)
+    expect player.read_screen().selected_rod == rod
+  }
 }
 
 table Verdict | sign: Str | words: Str {
@@ -389,4 +416,93 @@ test "whatever is pressed, each weight is on the screen once, and the rods and t
   player.expect_true_dips_at_rest()
   mobile = player.mobile()
   expect mobile.whole == player.app.game.puzzle.whole and mobile.hung == player.app.game.hung
+}
+
+fn weights_in(text: Str) -> List<Weight> {
+  text.char_list().filter_map(char => Weight.of(try char.to_digit(10)))
+}
+
+fn Player.read_screen(edit self) -> Model {
+  (screen, mobile) = (@look(), @mobile())
+  ceiling = screen.lines()[0]
+  stars = ceiling.char_list().filter(char => char is '★' | '☆')
+  expect stars.size == level_count
+  expect screen.contains(banner_top) or not screen.contains("Press Enter")
+
+  var seen = Model {
+    level: ceiling.trim_prefix("━ ").cut('.').0.to_int() else panic("the level has no number"),
+    hung: mobile.hung,
+    tray: weights_in(tray(screen)),
+    picked: weights_in(tray(screen).cut_text("▶").1 else "").first(),
+    selected_rod: mobile.rods.find_where(rod => rod.is_selected) else panic("no rod is selected"),
+    shows_help: not help_row(screen).is_empty(),
+    is_won: screen.contains(banner_top),
+  }
+
+  for level, star in stars { seen.stars[level] = star == '★' }
+  seen
+}
+
+// Random keys hardly ever win, so `solve` does.
+type Move = hang(Slot, Slot) | solve | key(u8)
+
+const model_keys = [
+  "1", "2", "3", "4", "5", "6", "7", "8", "9", "a", "b", "c", "d", "e", "f", "g", "h", "?", "\t",
+  "\x1b[Z", "\x1b[A", "\x1b[B", "\x1b[C", "\x1b[D", "\x1b", "\x7f", "\r", "r", "n", "+", "-", "z",
+]
+
+fn Player.keys_for(self, move: Move) -> List<Text> {
+  weights = @app.game.puzzle.weights()
+  match move {
+    :hang(slot, hook) => ["{weights[slot % weights.size]}", "{Char(u8(Int('a') + hook))}"]
+    :solve => "r{@solution_keys().lower_ascii()}".char_list().map(char => "{char}")
+    :key(choice) => [model_keys[choice % model_keys.size]]
+  }
+}
+
+// Presses a key in the game and in the model, and expects the screen to show what the model has.
+fn Player.press_with(edit self, edit model: Model, key: Str) {
+  before = @mobile()
+  _ = @press(key)
+  if model.press(key, before) {
+    model.start(@mobile().hung.size, @app.game.puzzle.weights())
+  } else {
+    expect @mobile().whole == before.whole
+  }
+
+  expect @read_screen() == model
+}
+
+fn Player.start_model(edit self) -> Model {
+  var model = Model { level: @app.level + 1 }
+  model.start(@mobile().hung.size, @app.game.puzzle.weights())
+  model
+}
+
+test "each key does what a plain version of the game does, in mid-puzzle and after a win" {
+  set_time_limit(120s)
+  var player = Player(each(0, 6, 11))
+  var model = player.start_model()
+  opening = each("1a2b3", "h1a2b3c4d5e6f7g\t2", player.solution_keys().lower_ascii())
+  for char in opening.chars { player.press_with(edit model, "{char}") }
+  for key in model_keys {
+    var branch = Player { app: player.app, session: ui.Session.new((80, 24)) }
+    var expected = copy model
+    branch.press_with(edit expected, key)
+  }
+}
+
+test "the screen agrees with a plain version of the game after any moves" (
+  level: Level,
+  deal: Deal,
+  moves: List<Move>,
+) {
+  set_time_limit(120s)
+  var player = Player(level, deal)
+  var model = player.start_model()
+  for move in moves.first_items(30) {
+    for key in player.keys_for(move) { player.press_with(edit model, key) }
+  }
+
+  expect player.read_screen() == model
 }

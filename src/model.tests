@@ -1,0 +1,69 @@
+// A plain version of the game, written from README.md's table of keys and from NOTES.md.
+import ./levels { level_count }
+import ./mobile { Weight }
+import ./plain { heavier_side }
+import ./reading { SeenMobile }
+
+// What a child can tell from the screen. `level` counts from 1, as the screen does.
+pub data Model {
+  level: Int,
+  stars: [Bool; level_count] = [false; level_count],
+  hung: List<Weight?> = [],
+  tray: List<Weight> = [],
+  picked: Weight? = none,
+  selected_rod: Int = 0,
+  shows_help: Bool = false,
+  is_won: Bool = false,
+}
+
+// Starts a puzzle with bare hooks and these weights.
+pub fn Model.start(edit self, hook_count: Size, take tray: List<Weight>) {
+  hung = List.filled<Weight?>(hook_count, none)
+  self = Model { level: @level, stars: @stars, shows_help: @shows_help, hung, tray }
+}
+
+// Only the shape of `mobile` is used. Returns true if the key brings another puzzle.
+pub fn Model.press(edit self, key: Str, mobile: SeenMobile) -> Bool {
+  (level, rod_count) = (@level, mobile.rods.size)
+  match key {
+    "n" => return true
+    "\r" if @is_won => {
+      @level = min(@level + 1, level_count)
+      return true
+    }
+    "+" => @level = min(@level + 1, level_count)
+    "-" => @level = max(@level - 1, 1)
+    "h" | "?" => @shows_help = not @shows_help
+    "\t" | "\x1b[B" | "\x1b[C" => @selected_rod = (@selected_rod + 1) % rod_count
+    "\x1b[Z" | "\x1b[A" | "\x1b[D" => @selected_rod = (@selected_rod + rod_count - 1) % rod_count
+    "\x1b" | "\x7f" => @picked = none
+    "r" => {
+      @picked = none
+      for hook in 0..@hung.size { @take_down(hook) }
+    }
+    else => {
+      if key.to_int() is some(number) { @picked = @tray.first_where(weight => weight == number) }
+      if "abcdefg".find_bytes(key) is some(hook) and hook < @hung.size { @use_hook(hook, mobile) }
+    }
+  }
+
+  @is_won = @tray.is_empty() and mobile.rods.all(seen => heavier_side(seen.rod, @hung) is none)
+  if @is_won { @stars[level - 1] = true }
+  @level != level
+}
+
+fn Model.use_hook(edit self, hook: Size, mobile: SeenMobile) {
+  for at, seen in mobile.rods {
+    if seen.rod.arms.any(arm => arm.load == :hook(hook)) { @selected_rod = at }
+  }
+
+  @take_down(hook)
+  weight = @picked.take() else return
+  _ = @tray.remove(@tray.find(weight) else panic("a picked weight is in the tray"))
+  @hung[hook] = weight
+}
+
+fn Model.take_down(edit self, hook: Size) {
+  if @hung[hook].take() is some(weight) { @tray.push(weight) }
+  @tray.sort()
+}
