@@ -366,6 +366,15 @@ test "there's no party for a wrong arrangement, or once a weight is taken down" 
   expect not player.look().contains(banner_top) and not player.look().contains("◆")
 }
 
+test "there's no party and no star if the top rod is level and a lower one isn't" {
+  var player = Player(4)
+  _ = player.press("3c1a2b")
+  for _ in 0..40 { player.app.next_frame() }
+  expect player.dips() == [none, :right]
+  screen = player.look()
+  expect not [banner_top, "◆", "★", "Press Enter"].any(sign => screen.contains(sign))
+}
+
 test "it takes two Qs in a row to quit" {
   var player = Player(0)
   expect player.press("q").contains("Press Q again") and not player.session.has_quit()
