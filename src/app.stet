@@ -1,9 +1,9 @@
 // What the child can do, and all that the screen shows. This module knows nothing about keys.
 import ./game { Game }
 import ./levels { Deal, Level, deal_count, level_count }
-import ./mobile { Rod, Weight }
+import ./mobile { Rod, Weight, rods_of, turning }
 import ./party { party_frames }
-import ./swing { Tilt, swing_frames }
+import ./swing { Tilt, is_true_tilt, swing_frames }
 
 // A reply to the last key, which is shown until the next one.
 pub type Notice = no_such_weight(Weight) | already_hung(Weight) | pick_first | confirm_quit
@@ -25,6 +25,7 @@ pub type App {
 }
   // A weight that's picked stays in the tray until it's hung.
   claim if @picked is some(weight) { @game.in_tray(weight) > 0 }
+  claim @tilts_at_move.size == rods_of(@game.puzzle.whole).size
 
 pub fn App.new(level: Level, deal: Deal) -> App {
   game = Game.new(levels.make_puzzle(level, deal))
@@ -34,6 +35,19 @@ pub fn App.new(level: Level, deal: Deal) -> App {
 pub fn App.rods(self) -> List<Rod> { @game.puzzle.whole.rods() }
 
 pub fn App.tilts(self) -> List<Tilt> {
+  // Every rod gets a tilt, and it's the one for that rod and the weights that are hanging now.
+  claim result.size == rods_of(@game.puzzle.whole).size
+  claim every at, rod in rods_of(@game.puzzle.whole) {
+    is_true_tilt(result[at], rod, @game.hung, @frame)
+  }
+
+  // The screen never stops on a rod that's level or down on one side when it shouldn't be.
+  claim if not @is_animating() {
+    every at, rod in rods_of(@game.puzzle.whole) {
+      result[at].sign() == turning(rod, @game.hung).sign()
+    }
+  }
+
   rods = @rods()
   List.filled_by(rods.size, at => swing.tilt_at(rods[at], @game.hung, @tilts_at_move[at], @frame))
 }

@@ -34,6 +34,24 @@ pub spec fn nothing_turns(load: Load, hung: [Weight?]) -> Bool {
   }
 }
 
+// The load's rods, each just before those that hang beneath it.
+pub spec fn rods_of(load: Load) -> [Rod] {
+  match load {
+    :hook(_) => []
+    :rod(rod) => [rod] + rod.arms.flat_map(arm => rods_of(arm.load))
+  }
+}
+
+// The rod is the load itself, or hangs somewhere beneath it.
+pub spec fn has_rod(load: Load, rod: Rod) -> Bool {
+  load is :rod(top) and (top == rod or any arm in top.arms { has_rod(arm.load, rod) })
+}
+
+// The list leaves out no rod, and makes none up.
+pub proof fn every_rod_is_listed(load: Load, rod: Rod) {
+  claim rods_of(load).has(rod) == has_rod(load, rod)
+}
+
 pub fn Arm.side(self) -> Side {
   if @mark < 0 { :left } else { :right }
 }
@@ -94,9 +112,16 @@ pub fn Load.hooks(self) -> List<Size> {
 
 // Returns the load's rods. Each comes just before those that hang beneath it.
 pub fn Load.rods(self) -> List<Rod> {
+  claim result == rods_of(self)
+
   :rod(rod) = self else return []
   var rods: List<Rod> = [rod]
-  for arm in rod.arms { rods.append(arm.load.rods()) }
+  for done, arm in rod.arms {
+    invariant rods == [rod] + rod.arms[..done].flat_map(past => rods_of(past.load))
+
+    rods.append(arm.load.rods())
+  }
+
   rods
 }
 

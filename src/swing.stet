@@ -30,6 +30,13 @@ fn resting_tilt(rod: Rod, hung: [Weight?]) -> Tilt {
   if left > right { -steepness } else { steepness }
 }
 
+// What `tilt_at` claims, for the code that passes its result on. Only the tilt's sign matters.
+pub spec fn is_true_tilt(tilt: Int, rod: Rod, hung: [Weight?], frame: Int) -> Bool {
+  turn = turning(rod, hung)
+  if turn == 0 { return frame < swing_frames or tilt == 0 }
+  tilt != 0 and (frame < 4 or tilt.sign() == turn.sign())
+}
+
 // Returns a rod's tilt `frame` frames after a move, which found it at the tilt `from`.
 pub fn tilt_at(rod: Rod, hung: [Weight?], from: Tilt, frame: Size) -> Tilt {
   // A rod that doesn't balance is never level, even in passing.
