@@ -116,3 +116,24 @@ pub fn App.new_puzzle(edit self) {
 pub fn App.move_on(edit self) {
   if Level.of(@level + 1) is some(next) { @go_to_level(next) } else { @new_puzzle() }
 }
+
+// This is here for its claim, and the game never calls it. From any position in any puzzle, a child
+// can win by taking everything down, and then picking and hanging one weight at a time.
+pub fn can_be_won(take app: App) -> Bool {
+  claim result
+
+  puzzle = copy app.game.puzzle
+  app.take_all_down()
+  for hook, entry in puzzle.solution {
+    invariant app.game.puzzle == puzzle
+    invariant every at, hung in app.game.hung {
+      if at < hook { hung == puzzle.solution[at] } else { hung is none }
+    }
+
+    weight = entry else continue
+    app.pick(weight)
+    app.use_hook(hook)
+  }
+
+  app.game.is_won()
+}

@@ -1,5 +1,5 @@
 // A puzzle in play: what hangs where, and whether that wins.
-import ./mobile { Weight, nothing_turns }
+import ./mobile { Weight, hooks_of, nothing_turns, weight_beneath }
 import ./puzzle { Puzzle }
 
 // The tray isn't stored. It's whatever isn't on a hook, so a weight can't be lost.
@@ -61,4 +61,13 @@ pub fn Game.is_won(self) -> Bool {
   claim if @hung == @puzzle.solution { result }
 
   @is_tray_empty() and @puzzle.whole.is_balanced(@hung)
+}
+
+// No weight that leaves the tray is lost or counted twice: the top string carries each just once.
+pub proof fn mobile_carries_what_is_hung(game: Game) {
+  claim weight_beneath(game.puzzle.whole, game.hung) == game.hung.sum(entry => entry else 0)
+
+  mobile.weight_is_on_hooks(game.puzzle.whole, game.hung)
+  prove hooks_of(game.puzzle.whole).map(hook => weight_beneath(:hook(hook), game.hung))
+    == game.hung.map(entry => Int(entry else 0))
 }

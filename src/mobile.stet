@@ -1,4 +1,5 @@
 // The parts of a mobile, and which way each rod dips. Rods and strings weigh nothing.
+part proofs/mobile
 
 // A weight is picked by typing its number, so it has one digit.
 pub type Weight = Int where 1 <= it <= 9
@@ -34,22 +35,20 @@ pub spec fn nothing_turns(load: Load, hung: [Weight?]) -> Bool {
   }
 }
 
+// The numbers of the load's hooks, arm by arm.
+pub spec fn hooks_of(load: Load) -> [Size] {
+  match load {
+    :hook(hook) => [hook]
+    :rod(rod) => rod.arms.flat_map(arm => hooks_of(arm.load))
+  }
+}
+
 // The load's rods, each just before those that hang beneath it.
 pub spec fn rods_of(load: Load) -> [Rod] {
   match load {
     :hook(_) => []
     :rod(rod) => [rod] + rod.arms.flat_map(arm => rods_of(arm.load))
   }
-}
-
-// The rod is the load itself, or hangs somewhere beneath it.
-pub spec fn has_rod(load: Load, rod: Rod) -> Bool {
-  load is :rod(top) and (top == rod or any arm in top.arms { has_rod(arm.load, rod) })
-}
-
-// The list leaves out no rod, and makes none up.
-pub proof fn every_rod_is_listed(load: Load, rod: Rod) {
-  claim rods_of(load).has(rod) == has_rod(load, rod)
 }
 
 pub fn Arm.side(self) -> Side {
@@ -104,6 +103,8 @@ pub fn Load.is_balanced(self, hung: [Weight?]) -> Bool {
 
 // Returns the numbers of the load's hooks, arm by arm.
 pub fn Load.hooks(self) -> List<Size> {
+  claim result == hooks_of(self)
+
   match self {
     :hook(hook) => [hook]
     :rod(rod) => rod.arms.flat_map(arm => arm.load.hooks())
