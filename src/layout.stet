@@ -126,5 +126,13 @@ pub fn Line.fall_at(self, quarters: Int) -> Int { divide_rounding(@fall * quarte
 
 // Returns the row that the line is in, this many columns right of its string.
 pub fn Line.row_at(self, columns: Int) -> Int {
+  // No part of a rod is on the wrong side of its string's row, and its far end is never in that
+  // row.
+  claim if @run > 0 {
+    result == @row or (result - @row).sign() == @fall.sign() * columns.sign()
+  }
+
+  claim if columns.abs() == @run > 0 and @fall.abs() >= least_fall { result != @row }
+
   @row + divide_rounding(@fall_at(4 * columns), dots_per_row)
 }

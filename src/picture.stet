@@ -1,7 +1,7 @@
 // Draws a mobile: its strings, its rods with their marks, and its hooks and weights.
 import extra/tui { Frame, Style }
 import ./layout { Layout, Line, dots_per_row }
-import ./mobile { Load, Rod, Weight }
+import ./mobile { Load, Rod, Weight, rods_of }
 import ./palette
 import ./swing { Tilt }
 
@@ -17,6 +17,13 @@ pub data Picture {
 
 pub fn hook_letter(hook: Size) -> Char { Char(u8(Int('A') + hook)) }
 
+// The rod is one of `rods`, and its line slopes as its own tilt does. Their tilts start at `first`.
+spec fn has_own_slope(rod: Rod, line: Line, rods: [Rod], tilts: [Tilt], first: Int) -> Bool {
+  any at in 0..rods.size {
+    rods[at] == rod and tilts.get(first + at) is some(tilt) and line.fall.sign() == tilt.sign()
+  }
+}
+
 pub fn Picture.draw(self, edit frame: Frame, whole: Load) {
   var rods_drawn = 0
   draw_string(edit frame, @layout.column, 0, @layout.row)
@@ -31,13 +38,30 @@ fn Picture.draw_load(
   row: Int,
   edit rods_drawn: Int,
 ) {
+  claim rods_drawn == old rods_drawn + rods_of(load).size
+  claim before Picture.draw_rod(_, _, drawn, line, _) {
+    has_own_slope(drawn, line, rods_of(load), @tilts, old rods_drawn)
+  }
+
   match load {
     :hook(hook) => @draw_hook(edit frame, hook, column, row)
     :rod(rod) => {
       line = @layout.line(rod, column, row, @tilts[rods_drawn])
       @draw_rod(edit frame, rod, line, @selected_rod == rods_drawn)
       rods_drawn += 1
-      for arm in rod.arms {
+      for done, arm in rod.arms {
+        invariant rods_drawn
+          == old rods_drawn + 1 + rod.arms[..done].flat_map(past => rods_of(past.load)).size
+
+        prove rods_of(load)
+          == [rod]
+            + rod.arms[..done].flat_map(past => rods_of(past.load))
+            + rods_of(arm.load)
+            + rod.arms[done + 1..].flat_map(past => rods_of(past.load))
+        prove every at in 0..rods_of(arm.load).size {
+          rods_of(load)[rods_drawn - old rods_drawn + at] == rods_of(arm.load)[at]
+        }
+
         offset = arm.mark * @layout.mark_width
         top = line.row_at(offset)
         bottom = top + if arm.load is :hook(_) { @layout.hook_drop } else { @layout.rod_drop }
@@ -53,7 +77,8 @@ fn draw_string(edit frame: Frame, column: Int, top: Int, end: Int) {
 }
 
 // A level rod is a solid bar and a tilted one is dotted, so they differ even without color.
-fn Picture.draw_rod(self, edit frame: Frame, rod: Rod, line: Line, is_selected: Bool) {
+// This is public only so that the view's claim can name it.
+pub fn Picture.draw_rod(self, edit frame: Frame, rod: Rod, line: Line, is_selected: Bool) {
   is_bare = Load.rod(rod).weight(@hung) == 0
   style = if is_bare {
     palette.wood

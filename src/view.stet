@@ -29,6 +29,11 @@ pub fn show(edit app: App) {
 }
 
 fn draw(edit frame: Frame, app: App) {
+  // Whatever rod is drawn, its line slopes as the weights that are hanging say that it should.
+  claim before Picture.draw_rod(_, _, rod, line, _) {
+    swing.is_true_tilt(line.fall, rod, app.game.hung, app.frame)
+  }
+
   whole = app.game.puzzle.whole
   desk = frame.rows - desk_rows
   fitted = Layout.of(whole, frame.columns, desk - 1) else return ask_for_room(edit frame)
