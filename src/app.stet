@@ -1,7 +1,7 @@
 // What the child can do, and all that the screen shows. This module knows nothing about keys.
 import ./game { Game }
 import ./levels { Deal, Level, deal_count, level_count }
-import ./mobile { Rod, Weight, rods_of, turning }
+import ./mobile { Rod, Weight, nothing_turns, rods_of, turning }
 import ./party { party_frames }
 import ./swing { Tilt, is_true_tilt, swing_frames }
 
@@ -26,6 +26,8 @@ pub type App {
   // A weight that's picked stays in the tray until it's hung.
   claim if @picked is some(weight) { @game.in_tray(weight) > 0 }
   claim @tilts_at_move.size == rods_of(@game.puzzle.whole).size
+  // There's always a rod for the help to be about.
+  claim @selected_rod < rods_of(@game.puzzle.whole).size
 
 pub fn App.new(level: Level, deal: Deal) -> App {
   game = Game.new(levels.make_puzzle(level, deal))
@@ -81,6 +83,19 @@ pub fn App.put_back(edit self) { @picked = none }
 // Hangs the picked weight on the hook. If none is picked, it takes down the one that's there.
 pub fn App.use_hook(edit self, hook: Size) {
   require hook < @game.hung.size
+  claim @game.puzzle == old @game.puzzle and @picked is none
+  claim every at, entry in @game.hung {
+    entry == if at == hook { old @picked } else { (old @game.hung)[at] }
+  }
+
+  // It selects the rod that the hook hangs from.
+  claim rods_of(@game.puzzle.whole)[@selected_rod].arms.any(arm => arm.load == :hook(hook))
+
+  // A move that wins earns this level's star. Nothing else about the stars changes.
+  claim if @game.hung != old @game.hung and @game.is_won() { @stars[@level] }
+  claim every level, has_star in @stars {
+    has_star == (old @stars)[level] or (has_star and level == @level and @game.is_won())
+  }
 
   @selected_rod =
     @game.puzzle.whole.rod_with(hook) else panic("a puzzle's hooks all hang from rods")

@@ -27,6 +27,12 @@ pub spec fn turning(rod: Rod, hung: [Weight?]) -> Int {
   rod.arms.sum(arm => arm.mark * weight_beneath(arm.load, hung))
 }
 
+// Weight times distance, added up along one side of a rod.
+pub spec fn pull_on(rod: Rod, side: Side, hung: [Weight?]) -> Int {
+  outward = if side is :left { -1 } else { 1 }
+  rod.arms.sum(arm => max(0, outward * arm.mark) * weight_beneath(arm.load, hung))
+}
+
 // No rod in the load turns either way.
 pub spec fn nothing_turns(load: Load, hung: [Weight?]) -> Bool {
   match load {
@@ -69,11 +75,16 @@ pub fn Load.weight(self, hung: [Weight?]) -> Int {
 pub fn Rod.pulls(self, hung: [Weight?]) -> (Int, Int) {
   claim result.0 >= 0 and result.1 >= 0
   claim result.1 - result.0 == turning(self, hung)
+  claim result.0 == pull_on(self, :left, hung) and result.1 == pull_on(self, :right, hung)
 
   var left = 0, right = 0
   for done, arm in @arms {
     // The two totals differ by the turning of the arms so far.
     invariant right - left == @arms[..done].sum(past => past.mark * weight_beneath(past.load, hung))
+    invariant left
+      == @arms[..done].sum(past => max(0, -past.mark) * weight_beneath(past.load, hung))
+    invariant right
+      == @arms[..done].sum(past => max(0, past.mark) * weight_beneath(past.load, hung))
 
     pull = arm.mark.abs() * arm.load.weight(hung)
     if arm.side() is :left { left += pull } else { right += pull }

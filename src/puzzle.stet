@@ -3,6 +3,7 @@ import ./mobile { Load, Rod, Weight, hooks_of, nothing_turns }
 
 // `solution` has an entry for each hook, and the tray starts with exactly its weights.
 pub type Puzzle { pub readonly whole: Load, pub readonly solution: List<Weight?> }
+  claim @whole is :rod(_)
   claim nothing_turns(@whole, @solution)
   claim has_own_hooks(@whole, @solution.size)
 
