@@ -30,6 +30,14 @@ test "a mobile is drawn with its marks, hooks and weights" {
     """
 }
 
+// The view asks for more room if it has under 72 columns, or if the mobile has no layout.
+fn smallest_size(whole: Load) -> (Int, Int) {
+  var columns = 80, rows = 17
+  while columns > 72 and Layout.of(whole, columns - 1, rows) is not none { columns -= 1 }
+  while Layout.of(whole, columns, rows - 1) is not none { rows -= 1 }
+  (columns, rows)
+}
+
 // An 80 by 24 terminal leaves 17 rows for the mobile.
 test "all of every puzzle can be read, whichever way each rod tilts as far as it can" {
   set_time_limit(300s)
@@ -41,6 +49,7 @@ test "all of every puzzle can be read, whichever way each rod tilts as far as it
     tilts =
       List.filled_by(rod_count, rod => Tilt(if ((ways >> rod) & 1) == 0 { -100 } else { 100 }))
     expect_readable(puzzle.whole, hung, tilts, (80, 17))
+    expect_readable(puzzle.whole, hung, tilts, smallest_size(puzzle.whole))
   }
 }
 

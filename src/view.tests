@@ -230,7 +230,10 @@ test "N always brings a different puzzle of the same level" {
   }
 }
 
-fn help_row(screen: Str) -> Text { screen.lines()[18].trim() }
+fn help_row(screen: Str) -> Text {
+  lines = screen.lines()
+  lines[lines.size - 6].trim()
+}
 
 test "the help key shows and hides the sums, which follow each move" {
   var player = Player(0)
@@ -324,6 +327,31 @@ test "at every level, each rod's sums, verdict and colors are true as the hooks 
       expect screen.contains(
         if player.app.game.is_won() { "You balanced it!" } else { verdict.words }
       )
+    }
+  }
+}
+
+test "a window of any size either asks for room, or shows the whole game and its help" {
+  set_time_limit(120s)
+  var player = Player(each(0..level_count))
+  _ = player.press("h")
+  for hook, weight in player.app.game.puzzle.weights().reversed() {
+    _ = player.press("{weight}{picture.hook_letter(hook)}")
+  }
+
+  _ = player.wait()
+  expected = player.read_screen()
+  for columns in [71, 72, 75, 80, 133] {
+    for rows in 8..=36 {
+      player.session.resize((columns, rows))
+      if player.look().contains("Make the window bigger") {
+        expect columns < 80 or rows < 24
+        continue
+      }
+
+      expect columns >= 72 and player.read_screen() == expected
+      player.expect_true_dips_at_rest()
+      _ = player.expect_true_help()
     }
   }
 }
