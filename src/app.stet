@@ -1,7 +1,7 @@
 // What the child can do, and all that the screen shows. This module knows nothing about keys.
 import ./game { Game }
 import ./levels { Deal, Level, deal_count, level_count }
-import ./mobile { Rod, Weight, nothing_turns, rods_of, turning }
+import ./mobile { Rod, Weight, rods_of, turning }
 import ./party { party_frames }
 import ./swing { Tilt, is_true_tilt, swing_frames }
 
