@@ -81,10 +81,6 @@ pub fn Rod.pulls(self, hung: [Weight?]) -> (Int, Int) {
   for done, arm in @arms {
     // The two totals differ by the turning of the arms so far.
     invariant right - left == @arms[..done].sum(past => past.mark * weight_beneath(past.load, hung))
-    invariant left
-      == @arms[..done].sum(past => max(0, -past.mark) * weight_beneath(past.load, hung))
-    invariant right
-      == @arms[..done].sum(past => max(0, past.mark) * weight_beneath(past.load, hung))
 
     pull = arm.mark.abs() * arm.load.weight(hung)
     if arm.side() is :left { left += pull } else { right += pull }

@@ -53,6 +53,7 @@ fn Picture.draw_load(
         invariant rods_drawn
           == old rods_drawn + 1 + rod.arms[..done].flat_map(past => rods_of(past.load)).size
 
+        // This arm's rods come next in the list, so their tilts do too.
         prove rods_of(load)
           == [rod]
             + rod.arms[..done].flat_map(past => rods_of(past.load))
