@@ -19,7 +19,10 @@
 - Hanging a weight on a full hook sends the one that was there back to the tray.
 - Some puzzles have more hooks than weights, and those hooks may stay empty.
 - A level rod is a solid bar, and a tilted one is dotted. The further out it is, the more it dips.
+- If a rod could rise to meet the one above it, all the rods tilt less.
 - Using a hook's letter selects the rod that it hangs from.
+- Tab goes down each branch in turn, from left to right, and then back to the top rod.
+- The help gives each side of the selected rod the color of its sum, and stays on between puzzles.
 - Typing a number that isn't in the tray puts back the weight that was picked.
 - Every level is open from the start. Changing level or puzzle takes the weights down.
 - A level's star is earned by winning any of its puzzles. Nothing is saved, so stars last one run.

@@ -42,7 +42,8 @@ It needs a UTF-8 terminal. 80 by 24 is enough, and the mobile grows to fill a la
 | A to G | Hangs the picked weight on that hook. With none picked, takes down the one that's there |
 | Esc or Backspace | Puts the picked weight back |
 | H or ? | Shows or hides the multiplication on each side of the selected rod, which has `[●]` |
-| Tab or an arrow | Selects another rod |
+| Tab, Right or Down | Selects the next rod |
+| Shift-Tab, Left or Up | Selects the rod before |
 | Enter | Goes on to the next puzzle after a win |
 | R | Takes all the weights down |
 | N | Deals another puzzle of this level |
@@ -50,19 +51,42 @@ It needs a UTF-8 terminal. 80 by 24 is enough, and the mobile grows to fill a la
 | Q, twice | Quits |
 
 ## What's proved
-- The tilt that's worked out for a rod is toward the side with more weight times distance, counting
-  everything beneath it, from the fourth frame after a move. It's never level unless the rod
-  balances, and a rod that balances comes to rest level.
-- A puzzle is won exactly when all its weights are hung and every rod balances, in any arrangement.
-- No more weights of a number are ever hung than the tray started with, and hanging or taking down
-  a weight changes no other hook.
+Each proof covers the calls that return. That the program never panics or hangs is only tested.
+
+- **Rods dip truly.** Every rod gets a tilt of its own. From the fourth frame after a move, the line
+  that it's drawn along slopes to the side with more weight times distance, counting everything
+  beneath it. The line is never level unless the rod balances. The rods count as moving until each
+  has settled, and one that balances settles level. The proof stops at that line and the rows it
+  passes through. That every rod is drawn, how its cells are filled in, and the timer that brings
+  each frame are only tested.
+- **Every puzzle can be solved.** Its solution balances, and each of those weights has a hook of its
+  own on the mobile. From any position, taking everything down and then picking and hanging them one
+  at a time wins. Which key does which of those is only tested.
+- **Winning.** A puzzle is won exactly when all its weights are hung and every rod balances, in any
+  arrangement. A move that wins earns its level's star, and using a hook changes the stars in no
+  other way. Showing a win, and keeping the stars from one puzzle to the next, are only tested.
+- **No weight is lost or doubled.** No more weights of a number are ever hung than the tray started
+  with. Using a hook changes no other hook, and the mobile's weight is just the total of those that
+  are hung. That the tray shows all the rest is only tested.
+- **The help's numbers.** The total for each side of a rod, and which side has more, are worked out
+  rightly. There's always a selected rod, and using a hook selects the one that it hangs from.
+  Writing the help out is only tested.
 
 ## What's checked as it runs
-Every puzzle is built around a solution, and is checked to balance with it before it's dealt.
+Every puzzle is built around a solution. Before it's dealt, it's checked to balance with that
+solution and to have a hook for each weight. That check is proved, but not that a puzzle passes it.
 
 ## What's only tested
+The tests of the screen read it as a child would, by following the strings, and judge it by plain
+versions of the rules that share no logic with the program.
+
 - That making a puzzle succeeds, and that its solution wins through the keys. The tests try all 600
   deals, and test/play.py solves each level of the built program by reading its screen.
-- The drawing: that each rod is shown at its tilt, that no mark, hook or weight is hidden, and that
-  each weight is on the screen exactly once.
-- The sums in the help, the keys, the stars and the celebration.
+- That each rod on the screen is down on its heavier side within a fifth of a second of a move, and
+  looks level only if it balances. This is tried at every level, and in random play.
+- That no mark, hook or weight is hidden. Every deal is tried at the steepest tilts, at 80 by 24, in
+  the smallest window that it fits, and at the heights where its rods come closest, up to 52 rows.
+  Other tilts and sizes are sampled.
+- That the help's sums, verdict and colors are those of the rod that has the brackets.
+- The keys, the tray, the stars and the win, which are compared with a plain version of the game
+  after each key. Quitting and the confetti have tests of their own.
