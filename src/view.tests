@@ -158,6 +158,12 @@ test "Esc or Backspace puts a weight back, and R takes them all down" {
   expect tray(player.press("1a3r")) == "▌▐1▌▐3▌▐"
 }
 
+test "Backspace puts a weight back on a terminal that sends it as Ctrl-H" {
+  var player = Player(0)
+  screen = player.look()
+  expect player.press("1\x08") == screen
+}
+
 test "a key does nothing with Ctrl held" {
   var player = Player(0)
   screen = player.press("3")
