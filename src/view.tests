@@ -503,11 +503,32 @@ fn Player.keys_for(self, move: Move) -> List<Text> {
   }
 }
 
+// Terminals don't all send the same bytes for a key, and some keys work with or without Shift. Each
+// pair has another spelling of a key, and then the one that the model knows.
+const other_spellings: List<(Text, Text)> = [
+  ("\x08", "\x7f"),
+  ("\x1bOM", "\r"),
+  ("\x1bOA", "\x1b[A"),
+  ("\x1bOB", "\x1b[B"),
+  ("\x1bOC", "\x1b[C"),
+  ("\x1bOD", "\x1b[D"),
+  ("=", "+"),
+  ("_", "-"),
+]
+
+fn usual_spelling(key: Str) -> Text {
+  for (other, usual) in other_spellings {
+    if key == other { return usual }
+  }
+
+  if key.size == 1 { key.lower_ascii() } else { key }
+}
+
 // Presses a key in the game and in the model, and expects the screen to show what the model has.
 fn Player.press_with(edit self, edit model: Model, key: Str) {
   before = @mobile()
   _ = @press(key)
-  if model.press(key, before) {
+  if model.press(usual_spelling(key), before) {
     model.start(@mobile().hung.size, @app.game.puzzle.weights())
   } else {
     expect @mobile().whole == before.whole
@@ -522,13 +543,24 @@ fn Player.start_model(edit self) -> Model {
   model
 }
 
-test "each key does what a plain version of the game does, in mid-puzzle and after a win" {
+// The model leaves out Ctrl-C and Ctrl-Z, which end or suspend the program.
+fn every_key() -> List<Text> {
+  var keys = List.filled_by(128, byte => "{Char(u8(byte))}")
+  keys.retain(key => key != "\x03" and key != "\x1a")
+  for key in model_keys { keys.push_unique(key) }
+  for (key, _) in other_spellings { keys.push_unique(key) }
+  keys
+}
+
+test "each key does what a plain version of the game does, however the terminal sends it" {
   set_time_limit(120s)
   var player = Player(each(0, 6, 11))
   var model = player.start_model()
+
+  // This plays to the middle of a puzzle, or to a win.
   opening = each("1a2b3", "h1a2b3c4d5e6f7g\t2", player.solution_keys().lower_ascii())
   for char in opening.chars { player.press_with(edit model, "{char}") }
-  for key in model_keys {
+  for key in every_key() {
     var branch = Player { app: player.app, session: ui.Session.new((80, 24)) }
     var expected = copy model
     branch.press_with(edit expected, key)
