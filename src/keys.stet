@@ -6,6 +6,11 @@ import ./mobile { Weight }
 
 pub type Outcome = carry_on | quit
 
+// Returns the key that was pressed. Some terminals send Backspace as Ctrl-H.
+pub fn as_pressed(key: Key, mods: Mods) -> (Key, Mods) {
+  if key == :char('h') and mods is :ctrl { (:backspace, :plain) } else { (key, mods) }
+}
+
 pub fn press(edit app: App, key: Key, mods: Mods) -> Outcome {
   previous_notice = app.notice.take()
   match key {

@@ -21,7 +21,8 @@ pub fn show(edit app: App) {
   ui.canvas((edit frame) => draw(edit frame, app))
   if app.is_animating() and ui.every("frame", swing.frame_time) { app.next_frame() }
   ui.intercept_keys(event => {
-    :key(key, mods) = event else return false
+    :key(sent_key, sent_mods) = event else return false
+    (key, mods) = keys.as_pressed(sent_key, sent_mods)
     if mods is not (:plain | :shift) { return false }
     if keys.press(edit app, key, mods) is :quit { ui.quit() }
     true
