@@ -149,6 +149,12 @@ test "a key that can't be used says why, until the next key" {
   expect player.press("z").contains("Press a weight's number")
 }
 
+test "0 is answered like any other number that isn't in the tray" {
+  var player = Player(0)
+  screen = player.press("30")
+  expect tray(screen) == "▌▐1▌▐3▌▐" and screen.contains("This puzzle has no 0")
+}
+
 test "Esc or Backspace puts a weight back, and R takes them all down" {
   var player = Player(0)
   expect tray(player.press("1")) == "▌▶▐1▌◀▐3▌▐"
