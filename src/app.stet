@@ -6,7 +6,7 @@ import ./party { party_frames }
 import ./swing { Tilt, is_true_tilt, swing_frames }
 
 // A reply to the last key, which is shown until the next one.
-pub type Notice = no_such_weight(Weight) | already_hung(Weight) | pick_first | confirm_quit
+pub type Notice = no_such_weight(Int) | already_hung(Weight) | pick_first | confirm_quit
 
 pub type App {
   pub readonly level: Level,
@@ -63,14 +63,13 @@ pub fn App.next_frame(edit self) { @frame += 1 }
 // Call this just before the weights change, so that the rods set off from where they're shown.
 fn App.start_swing(edit self) { (@tilts_at_move, @frame) = (@tilts(), 0) }
 
-pub fn App.pick(edit self, weight: Weight) {
+// Picks a weight with this number from the tray, or else says why there isn't one.
+pub fn App.pick(edit self, number: Int) {
   @picked = none
-  if @game.in_tray(weight) > 0 {
-    @picked = weight
-  } else if @game.puzzle.stock(weight) > 0 {
-    @notice = :already_hung(weight)
-  } else {
-    @notice = :no_such_weight(weight)
+  match Weight.of(number) {
+    some(weight) if @game.in_tray(weight) > 0 => @picked = weight
+    some(weight) if @game.puzzle.stock(weight) > 0 => @notice = :already_hung(weight)
+    else => @notice = :no_such_weight(number)
   }
 }
 

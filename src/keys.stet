@@ -2,7 +2,6 @@
 import extra/tui { Key, Mods }
 import ./app { App }
 import ./levels { Level }
-import ./mobile { Weight }
 
 pub type Outcome = carry_on | quit
 
@@ -32,7 +31,7 @@ pub fn press(edit app: App, key: Key, mods: Mods) -> Outcome {
 fn type_char(edit app: App, char: Char) {
   hook = Int(char) - Int('a')
   match char {
-    '1'..='9' => app.pick(Weight(Int(char) - Int('0')))
+    '0'..='9' => app.pick(Int(char) - Int('0'))
     _ if 0 <= hook < app.game.hung.size => app.use_hook(hook)
     'h' | '?' => app.shows_help = not app.shows_help
     'r' => app.take_all_down()

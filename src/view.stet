@@ -100,7 +100,7 @@ fn sums(app: App) -> List<Run> {
 fn prompt(app: App) -> Run {
   if app.notice is some(notice) {
     text = match notice {
-      :no_such_weight(weight) => "This puzzle has no {weight}. Pick a weight from the tray."
+      :no_such_weight(number) => "This puzzle has no {number}. Pick a weight from the tray."
       :already_hung(weight) => "The {weight} is hanging up. Press its letter to take it down."
       :pick_first => "Pick a weight first: press its number."
       :confirm_quit => "Press Q again to quit, or carry on playing."
