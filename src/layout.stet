@@ -22,6 +22,7 @@ pub type Layout {
   pub readonly rod_drop: Int,
   pub readonly hook_drop: Int,
 }
+  claim @mark_width > 0
 
 // Returns how many rods there are on the longest way down.
 fn tiers(load: Load) -> Int {
@@ -61,6 +62,8 @@ pub fn Layout.of(whole: Load, columns: Int, rows: Int) -> Layout? {
 
 // Rows that are left over go to make all the strings longer.
 fn fill_rows(rows: Int, tier_count: Int, column: Int, mark_width: Int, dip_rows: Int) -> Layout {
+  require mark_width > 0
+
   spare_rows = rows - rows_needed(tier_count, dip_rows)
   slack = spare_rows / (tier_count + 1)
   Layout {
@@ -105,6 +108,12 @@ pub fn Layout.line(self, rod: Rod, column: Int, row: Int, tilt: Tilt) -> Line {
   // The slightest tilt is drawn sloping the right way, by enough to see.
   claim result.fall.sign() == tilt.sign()
   claim tilt == 0 or result.fall.abs() >= least_fall
+
+  // It has fallen that far by a mark that a load hangs from, so `row_at` puts that in another row.
+  claim result.row == row
+  claim if not rod.arms.is_empty() {
+    result.run > 0 and any arm in rod.arms { arm.mark.abs() * @mark_width == result.run }
+  }
 
   var first = 0, last = 0
   for arm in rod.arms { (first, last) = (min(first, arm.mark), max(last, arm.mark)) }
