@@ -19,7 +19,7 @@ const still_to_go: [Tilt; 26] = [
 
 pub const swing_frames = still_to_go.size
 
-// The further a rod is from balancing, the more it dips.
+// The greater the heavier side's share of the pull, the more a rod dips.
 fn resting_tilt(rod: Rod, hung: [Weight?]) -> Tilt {
   claim result.sign() == turning(rod, hung).sign()
   claim result == 0 or result.abs() >= least_rest
