@@ -56,12 +56,12 @@ Each proof covers the calls that return. That the program never panics or hangs 
 - **Rods dip truly.** Every rod gets a tilt of its own. From the fourth frame after a move, the line
   that it's drawn along slopes to the side with more weight times distance, counting everything
   beneath it. The line is never level unless the rod balances. The rods count as moving until each
-  has settled, and one that balances settles level. The proof stops at that line and the rows it
-  passes through. That every rod is drawn, how its cells are filled in, and the timer that brings
-  each frame are only tested.
-- **Every puzzle can be solved.** Its solution balances, and each of those weights has a hook of its
-  own on the mobile. From any position, taking everything down and then picking and hanging them one
-  at a time wins. Which key does which of those is only tested.
+  has settled, and one that balances settles level. A line that slopes does so by enough to move
+  something that hangs from it by a row. That every rod is drawn, that its cells follow its line,
+  and the timer that brings each frame are only tested.
+- **Every puzzle that's dealt can be solved.** It's checked first, as the next section says. From
+  any position, taking everything down and then picking and hanging its solution one weight at a
+  time wins. Which key does which of those is only tested.
 - **Winning.** A puzzle is won exactly when all its weights are hung and every rod balances, in any
   arrangement. A move that wins earns its level's star, and using a hook changes the stars in no
   other way. Showing a win, and keeping the stars from one puzzle to the next, are only tested.
@@ -83,10 +83,12 @@ versions of the rules that share no logic with the program.
 - That making a puzzle succeeds, and that its solution wins through the keys. The tests try all 600
   deals, and test/play.py solves each level of the built program by reading its screen.
 - That each rod on the screen is down on its heavier side within a fifth of a second of a move, and
-  looks level only if it balances. This is tried at every level, and in random play.
+  looks level only if it balances. This is tried at every level, and in random play. It takes
+  longer on a terminal that can't keep up with 20 frames a second.
 - That no mark, hook or weight is hidden. Every deal is tried at the steepest tilts, at 80 by 24, in
   the smallest window that it fits, and at the heights where its rods come closest, up to 52 rows.
   Other tilts and sizes are sampled.
 - That the help's sums, verdict and colors are those of the rod that has the brackets.
 - The keys, the tray, the stars and the win, which are compared with a plain version of the game
-  after each key. Quitting and the confetti have tests of their own.
+  after each key. That includes the keys that should do nothing, and the common ways that terminals
+  send Backspace, Enter and the arrows. Quitting and the confetti have tests of their own.
