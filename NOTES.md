@@ -1,21 +1,8 @@
 # Notes
 
 ## Open questions
-- **May a rod swing on its way to its new tilt?** The spec wants rods to "tip and settle", and also
-  to dip toward the heavier side. Here a rod takes up to a fifth of a second to get over to its
-  heavier side, and then bounces on that side only. Even on the way, it's never drawn level. A rod
-  that has just come into balance rocks both ways for 1.3 seconds. The swing is counted in frames,
-  so on a slow connection it all takes longer. The alternative is to jump straight to the true side.
-- **Does a rod with nothing on it balance?** Here it does, since 0 equals 0, so it hangs level.
-- **Should a rod dip by the difference between its sides, or by their proportion?** Here it's the
-  proportion, so 1 against nothing dips further than 9 against 1.
 - **Should keys work while the window is too small?** Here they do, unseen, so that - can go back
   to a level that fits. But R or N can undo a child's work, and "Press Q again" isn't shown.
-- **Should it be harder to lose work?** R, N, + and - take the weights down at once, with no undo.
-  Holding Q down counts as pressing it twice, and the stars aren't saved.
-- **Does Shift-Tab have to work on the Linux console?** That sends it as Esc and Tab, so it puts the
-  picked weight back and selects the next rod. Left and Up work there. Telling them apart would
-  mean taking a quick Esc and Tab for Shift-Tab on every terminal.
 
 ## Rules that must always hold
 1. A rod dips toward the side with more weight times distance, counting everything beneath it.
@@ -30,14 +17,20 @@
 - Hanging a weight on a full hook sends the one that was there back to the tray.
 - Some puzzles have more hooks than weights, and those hooks may stay empty.
 - A level rod is a solid bar, and a tilted one is dotted.
-- The greater the heavier side's share of a rod's weight times distance, the more the rod dips.
+- A bare rod balances, and hangs level.
+- A rod dips by proportion: the greater the heavier side's share of its weight times distance, the
+  more it dips. So 1 against nothing dips further than 9 against 1.
+- A rod may swing. It takes up to a fifth of a second to get over to its heavier side, and then
+  bounces on that side only. One that has just balanced may rock both ways, for 1.3 seconds.
 - If a rod could rise to meet the one above it, all the rods tilt less.
 - Using a hook's letter selects the rod that it hangs from.
 - Tab goes down each branch in turn, from left to right, and then back to the top rod.
 - The help gives each side of the selected rod the color of its sum, and stays on between puzzles.
 - Typing a number that isn't in the tray puts back the weight that was picked.
 - Ctrl-H counts as Backspace, = as +, and _ as -.
+- Shift-Tab needn't work on the Linux console, which sends it as Esc and then Tab.
 - Every level is open from the start. Changing level or puzzle takes the weights down.
+- R, N, + and - act at once, with no undo. Holding Q down counts as pressing it twice.
 - A level's star is earned by winning any of its puzzles. Nothing is saved, so stars last one run.
 - After the last level, Enter deals another puzzle of that level.
 - A window that's too small for the puzzle, or under 72 columns, asks to be made bigger.

@@ -50,6 +50,8 @@ It needs a UTF-8 terminal. 80 by 24 is enough, and the mobile grows to fill a la
 | + and - | Go up and down a level |
 | Q, twice | Quits |
 
+Shift-Tab doesn't work on the Linux console, but Left and Up do.
+
 ## What's proved
 Each proof covers the calls that return. That the program never panics or hangs is only tested.
 
