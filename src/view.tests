@@ -184,6 +184,39 @@ test "a small window asks for room, and the game goes on when it has it" {
   expect tray(player.look()) == "▌▐1▌·▐"
 }
 
+// This puzzle of level 7 has a tray of 1, 2, 4 and 8, and a rod on each side of the top one.
+fn wings() -> Player { Player(6, 24) }
+
+// Returns the screen in a window of this size.
+fn Player.resize(edit self, size: (Int, Int)) -> Text {
+  @session.resize(size)
+  @look()
+}
+
+test "keys that are tapped in a small window leave a child's work as it was" {
+  var player = wings()
+  _ = player.press("1a4b2")
+  before = player.wait()
+  expect player.resize((60, 20)).contains("Make the window bigger")
+  for key in ["r", "n", "c", "8", "d", "h", "\t", "\x1b", "\r"] { _ = player.press(key) }
+  expect player.resize((80, 24)) == before
+
+  seen = player.read_screen()
+  expect seen.hung == [1, 4, none, none] and seen.picked == 2
+  expect seen.selected_rod == 1 and not seen.shows_help
+  expect player.press("c8d").contains("You balanced it!")
+}
+
+test "Enter doesn't leave a won puzzle in a small window" {
+  var player = wings()
+  _ = player.press("1a4b2c8d")
+  before = player.wait()
+  _ = player.resize((60, 20))
+  _ = player.press("\r")
+  expect player.resize((80, 24)) == before
+  expect before.contains("You balanced it!") and before.count("★") == 1
+}
+
 // Returns the keys that solve the puzzle on the screen.
 fn Player.solution_keys(self) -> Text {
   var typed = ""
