@@ -23,7 +23,9 @@ pub fn Model.start(edit self, hook_count: Size, take tray: List<Weight>) {
 }
 
 // Only the shape of `mobile` is used. Returns true if the key brings another puzzle.
-pub fn Model.press(edit self, key: Str, mobile: SeenMobile) -> Bool {
+pub fn Model.press(edit self, key: Str, mobile: SeenMobile, sees_puzzle: Bool) -> Bool {
+  if not sees_puzzle and key != "+" and key != "-" { return false }
+
   (level, rod_count) = (@level, mobile.rods.size)
   match key {
     "n" => return true

@@ -528,6 +528,18 @@ fn Player.read_screen(edit self) -> Model {
 // Random keys hardly ever win, so `solve` does.
 type Move = hang(Slot, Slot) | solve | key(u8)
 
+// These are on both sides of the sizes at which the puzzles stop fitting.
+const windows: [(Int, Int); 8] = [
+  (80, 24),
+  (0, 0),
+  (60, 20),
+  (71, 24),
+  (72, 24),
+  (80, 13),
+  (80, 18),
+  (80, 19),
+]
+
 const model_keys = [
   "1", "2", "3", "4", "5", "6", "7", "8", "9", "a", "b", "c", "d", "e", "f", "g", "h", "?", "\t",
   "\x1b[Z", "\x1b[A", "\x1b[B", "\x1b[C", "\x1b[D", "\x1b", "\x7f", "\r", "r", "n", "+", "-", "z",
@@ -564,10 +576,13 @@ fn usual_spelling(key: Str) -> Text {
 }
 
 // Presses a key in the game and in the model, and expects the screen to show what the model has.
-fn Player.press_with(edit self, edit model: Model, key: Str) {
+// The window has the size `window` just for that key, and is read at 80 by 24.
+fn Player.press_with(edit self, edit model: Model, key: Str, window: (Int, Int) = (80, 24)) {
   before = @mobile()
+  sees_puzzle = @resize(window).contains("●")
   _ = @press(key)
-  if model.press(usual_spelling(key), before) {
+  @session.resize((80, 24))
+  if model.press(usual_spelling(key), before, sees_puzzle) {
     model.start(@mobile().hung.size, @app.game.puzzle.weights())
   } else {
     expect @mobile().whole == before.whole
@@ -599,10 +614,13 @@ test "each key does what a plain version of the game does, however the terminal 
   // This plays to the middle of a puzzle, or to a win.
   opening = each("1a2b3", "h1a2b3c4d5e6f7g\t2", player.solution_keys().lower_ascii())
   for char in opening.chars { player.press_with(edit model, "{char}") }
+
+  // No puzzle fits the second window, and only those with one rod fit the third.
+  window = each((80, 24), (60, 20), (80, 18))
   for key in every_key() {
     var branch = Player { app: player.app, session: ui.Session.new((80, 24)) }
     var expected = copy model
-    branch.press_with(edit expected, key)
+    branch.press_with(edit expected, key, window)
   }
 }
 
@@ -616,6 +634,23 @@ test "the screen agrees with a plain version of the game after any moves" (
   var model = player.start_model()
   for move in moves.first_items(30) {
     for key in player.keys_for(move) { player.press_with(edit model, key) }
+  }
+
+  expect player.read_screen() == model
+}
+
+test "the screen agrees with a plain version of the game as the window shrinks and grows" (
+  level: Level,
+  deal: Deal,
+  moves: List<(Move, u8)>,
+) {
+  set_time_limit(120s)
+  var player = Player(level, deal)
+  var model = player.start_model()
+  for (move, choice) in moves.first_items(15) {
+    for key in player.keys_for(move) {
+      player.press_with(edit model, key, windows[choice % windows.size])
+    }
   }
 
   expect player.read_screen() == model
