@@ -1,9 +1,5 @@
 # Notes
 
-## Open questions
-- **Should keys work while the window is too small?** Here they do, unseen, so that - can go back
-  to a level that fits. But R or N can undo a child's work, and "Press Q again" isn't shown.
-
 ## Rules that must always hold
 1. A rod dips toward the side with more weight times distance, counting everything beneath it.
 2. A rod looks level only when it truly balances, and one that balances comes to rest level.
@@ -12,6 +8,7 @@
 5. No weight is ever lost or doubled: each is in the tray or on one hook.
 6. The help shows the real multiplication for the rod that I selected.
 7. I can see every hook, weight and mark, however the rods tilt.
+8. While I can't see the puzzle, no key but + and - changes it.
 
 ## Other rules
 - Hanging a weight on a full hook sends the one that was there back to the tray.
@@ -34,3 +31,6 @@
 - A level's star is earned by winning any of its puzzles. Nothing is saved, so stars last one run.
 - After the last level, Enter deals another puzzle of that level.
 - A window that's too small for the puzzle, or under 72 columns, asks to be made bigger.
+- While it asks, only +, - and Q act, with Ctrl-C and Ctrl-Z. Other keys aren't kept for later.
+  Once the puzzle fits, every key works, even in the same burst as the - that made it fit.
+- Any other key cancels a first Q, in a window of any size, unless it's pressed with Ctrl.

@@ -10,12 +10,26 @@ pub fn as_pressed(key: Key, mods: Mods) -> (Key, Mods) {
   if key == :char('h') and mods is :ctrl { (:backspace, :plain) } else { (key, mods) }
 }
 
-pub fn press(edit app: App, key: Key, mods: Mods) -> Outcome {
+// `sees_puzzle` is false while the window is too small for it.
+pub fn press(edit app: App, key: Key, mods: Mods, sees_puzzle: Bool) -> Outcome {
+  // Out of sight, a child can lose work only by changing level.
+  claim if not sees_puzzle and key is not :char('+' | '=' | '-' | '_') {
+    app.level == old app.level
+      and app.game == old app.game
+      and app.picked == old app.picked
+      and app.selected_rod == old app.selected_rod
+      and app.shows_help == old app.shows_help
+      and app.stars == old app.stars
+  }
+
   previous_notice = app.notice.take()
   match key {
     // Q is right beside 1, 2 and A, and a slip shouldn't cost a child their stars.
     :char('q' | 'Q') if previous_notice == :confirm_quit => return :quit
     :char('q' | 'Q') => app.notice = :confirm_quit
+    :char('+' | '=') => if Level.of(app.level + 1) is some(harder) { app.go_to_level(harder) }
+    :char('-' | '_') => if Level.of(app.level - 1) is some(easier) { app.go_to_level(easier) }
+    _ if not sees_puzzle => {}
     :char(char) => type_char(edit app, char.lower_ascii())
     :enter if app.game.is_won() => app.move_on()
     :tab => app.move_selection(if mods.has_shift { -1 } else { 1 })
@@ -36,8 +50,6 @@ fn type_char(edit app: App, char: Char) {
     'h' | '?' => app.shows_help = not app.shows_help
     'r' => app.take_all_down()
     'n' => app.new_puzzle()
-    '+' | '=' => if Level.of(app.level + 1) is some(harder) { app.go_to_level(harder) }
-    '-' | '_' => if Level.of(app.level - 1) is some(easier) { app.go_to_level(easier) }
     else => {}
   }
 }

@@ -18,15 +18,26 @@ const least_columns = 72
 const desk_rows = 6
 
 pub fn show(edit app: App) {
-  ui.canvas((edit frame) => draw(edit frame, app))
-  if app.is_animating() and ui.every("frame", swing.frame_time) { app.next_frame() }
-  ui.intercept_keys(event => {
-    :key(sent_key, sent_mods) = event else return false
-    (key, mods) = keys.as_pressed(sent_key, sent_mods)
-    if mods is not (:plain | :shift) { return false }
-    if keys.press(edit app, key, mods) is :quit { ui.quit() }
-    true
+  ui.with_size((columns, rows) => {
+    ui.canvas((edit frame) => draw(edit frame, app))
+    if app.is_animating() and ui.every("frame", swing.frame_time) { app.next_frame() }
+    ui.intercept_keys(event => {
+      :key(sent_key, sent_mods) = event else return false
+      (key, mods) = keys.as_pressed(sent_key, sent_mods)
+      if mods is not (:plain | :shift) { return false }
+
+      // The key before this one may have changed the puzzle, with nothing drawn since.
+      sees_puzzle = fit(app, columns, rows) is not none
+      if keys.press(edit app, key, mods, sees_puzzle) is :quit { ui.quit() }
+      true
+    })
   })
+}
+
+// Returns none if a window of this size is too small for the puzzle.
+fn fit(app: App, columns: Int, rows: Int) -> Layout? {
+  if columns < least_columns { return none }
+  Layout.of(app.game.puzzle.whole, columns, rows - desk_rows - 1)
 }
 
 fn draw(edit frame: Frame, app: App) {
@@ -37,8 +48,7 @@ fn draw(edit frame: Frame, app: App) {
 
   whole = app.game.puzzle.whole
   desk = frame.rows - desk_rows
-  fitted = Layout.of(whole, frame.columns, desk - 1) else return ask_for_room(edit frame)
-  if frame.columns < least_columns { return ask_for_room(edit frame) }
+  fitted = fit(app, frame.columns, frame.rows) else return ask_for_room(edit frame)
 
   var air = Frame.new((frame.columns, desk - 1))
   if app.game.is_won() { party.draw_confetti(edit air, app.frame) }

@@ -180,8 +180,8 @@ test "a small window asks for room, and the game goes on when it has it" {
   var player = Player(0, size: each((0, 0), (1, 1), (71, 24), (80, 13)))
   screen = player.press("3a")
   expect screen.size < 9 or screen.contains("Make the window bigger")
-  player.session.resize((80, 24))
-  expect tray(player.look()) == "▌▐1▌·▐"
+  expect tray(player.resize((80, 24))) == "▌▐1▌▐3▌▐"
+  expect tray(player.press("3a")) == "▌▐1▌·▐"
 }
 
 // This puzzle of level 7 has a tray of 1, 2, 4 and 8, and a rod on each side of the top one.
@@ -215,6 +215,24 @@ test "Enter doesn't leave a won puzzle in a small window" {
   _ = player.press("\r")
   expect player.resize((80, 24)) == before
   expect before.contains("You balanced it!") and before.count("★") == 1
+}
+
+// Level 4 has one rod, which fits in 18 rows. Level 5 has two, which don't.
+test "each key of a burst acts only if the puzzle fits when its turn comes" {
+  var player = Player(3, size: (80, 18))
+  expect player.press(each("+", "+h")).contains("Make the window bigger")
+  expect not player.app.shows_help
+  screen = player.press("-h")
+  expect screen.contains("4. Clothesline") and help_row(screen).starts_with("Left: nothing")
+}
+
+test "a key goes by the window's new size, even before that's been drawn" {
+  var player = Player(0)
+  _ = player.press("3a")
+  player.session.resize((60, 20))
+  _ = player.press("r")
+  player.session.resize((80, 24))
+  expect player.press("1b").contains("You balanced it!")
 }
 
 // Returns the keys that solve the puzzle on the screen.
