@@ -33,4 +33,7 @@
 - A window that's too small for the puzzle, or under 72 columns, asks to be made bigger.
 - While it asks, only +, - and Q act, with Ctrl-C and Ctrl-Z. Other keys aren't kept for later.
   Once the puzzle fits, every key works, even in the same burst as the - that made it fit.
+- That message gives the level's number and title, says that + and - change level and that Q quits,
+  and after one Q says "Press Q again to quit". In a tiny window its lines wrap, and "Make the window
+  bigger" comes first, and then "Press Q again to quit".
 - Any other key cancels a first Q, in a window of any size, unless it's pressed with Ctrl.

@@ -34,7 +34,8 @@ times distance. There are twelve levels, from one rod to five.
     stet build
     tmp/main
 
-It needs a UTF-8 terminal. 80 by 24 is enough, and the mobile grows to fill a larger one.
+It needs a UTF-8 terminal. 80 by 24 is enough, and the mobile grows to fill a larger one. A
+window that's too small for the puzzle says so, and until it fits, only +, - and Q act.
 
 | Key | What it does |
 |-|-|

@@ -33,8 +33,21 @@ test "Esc puts a weight back, whether the next key comes at once or later" {
   expect main() == 0 and Stdout.out.contains("Pick a weight first")
 }
 
-test "Ctrl-C isn't a success" {
+test "in a small window, R cancels a first Q, and two in a row quit" {
   run_as_written()
+  (Terminal.columns, Terminal.rows) = (60, 20)
+  Stdin.after(1s, "q")
+  Stdin.after(2s, "r")
+  Stdin.after(3s, "q")
+  Stdin.after(4s, "q")
+  start = Clock.monotonic()
+  expect main() == 0 and Clock.monotonic() - start >= 4s
+  expect Stdout.out.contains("Press Q again to quit")
+}
+
+test "Ctrl-C isn't a success, in a window of any size" {
+  run_as_written()
+  Terminal.columns = each(80, 60)
   Stdin.after(1s, "\x03")
   expect main() == 130
 }

@@ -48,7 +48,7 @@ fn draw(edit frame: Frame, app: App) {
 
   whole = app.game.puzzle.whole
   desk = frame.rows - desk_rows
-  fitted = fit(app, frame.columns, frame.rows) else return ask_for_room(edit frame)
+  fitted = fit(app, frame.columns, frame.rows) else return ask_for_room(edit frame, app)
 
   var air = Frame.new((frame.columns, desk - 1))
   if app.game.is_won() { party.draw_confetti(edit air, app.frame) }
@@ -76,10 +76,27 @@ fn draw(edit frame: Frame, app: App) {
   put_centered(edit frame, desk + 5, key_hints())
 }
 
-fn ask_for_room(edit frame: Frame) {
-  put_centered(edit frame, frame.rows / 2, [Run { text: "Make the window bigger" }])
-  put_centered(edit frame, frame.rows / 2 + 1, [Run { text: "(80 by 24 is enough)" }])
+// The lines come in order of need, since a tiny window shows only the first of them.
+fn ask_for_room(edit frame: Frame, app: App) {
+  request = Run { text: "Make the window bigger\n" }
+  advice = Run { text: "(80 by 24 is enough)\n\n" }
+  warning = Run {
+    text: if app.notice == :confirm_quit { "Press Q again to quit\n" } else { "" },
+    style: palette.tilted,
+  }
+
+  choices = Run { text: "{level_name(app)}\n+ and - change level\nQ quits" }
+  var lines = tui.wrap([request, advice, warning, choices], frame.columns)
+  if lines.size > frame.rows { lines = tui.wrap([request, warning, choices], frame.columns) }
+
+  top = max(0, (frame.rows - lines.size) / 2)
+  for down, edit line in lines {
+    tui.trim_row_end(edit line)
+    put_centered(edit frame, top + down, line)
+  }
 }
+
+fn level_name(app: App) -> Text { "{app.level + 1}. {levels.title(app.level)}" }
 
 fn put_centered(edit frame: Frame, row: Int, runs: [Run]) {
   frame.put_row(max(0, (frame.columns - tui.row_width(runs)) / 2), row, runs)
@@ -88,7 +105,7 @@ fn put_centered(edit frame: Frame, row: Int, runs: [Run]) {
 fn draw_ceiling(edit frame: Frame, app: App, string_column: Int) {
   frame.put(0, 0, "━".repeat(frame.columns), palette.wood)
   frame.put(string_column, 0, "┯", palette.wood)
-  frame.put(1, 0, " {app.level + 1}. {levels.title(app.level)} ", palette.strong)
+  frame.put(1, 0, " {level_name(app)} ", palette.strong)
 
   first_star = frame.columns - 2 * app.stars.size - 1
   for level, is_won in app.stars {

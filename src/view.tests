@@ -217,10 +217,46 @@ test "Enter doesn't leave a won puzzle in a small window" {
   expect before.contains("You balanced it!") and before.count("★") == 1
 }
 
+test "a small window gives the level and the keys that work" {
+  var player = Player(6, size: (30, 8))
+  expect player.look().trim_end() == """
+
+        Make the window bigger
+         (80 by 24 is enough)
+
+             7. Two Wings
+         + and - change level
+               Q quits
+    """
+}
+
+fn without_blanks(text: Str) -> Text { text.replace(" ", "").replace("\n", "") }
+
+test "a tiny window has as much of the message as fits, starting with the request for room" {
+  (keys, warning) = each(("", ""), ("q", "Press Q again to quit"))
+  var player = Player(2)
+  _ = player.press(keys)
+  needed = without_blanks(
+    "Make the window bigger {warning} 3. Two Against One + and - change level Q quits"
+  )
+  for columns in 0..=30 {
+    for rows in 0..=12 {
+      screen = player.resize((columns, rows))
+      shown = without_blanks(screen).replace("(80by24isenough)", "")
+      expect needed.starts_with(shown)
+      if columns >= 22 and rows >= 1 { expect screen.contains("Make the window bigger") }
+      if columns >= 22 and rows >= 2 { expect screen.contains(warning) }
+      if columns >= 6 and rows >= 4 { expect shown.starts_with("Makethewindowbigger") }
+      if columns >= 22 and rows >= 5 or screen.contains("80") { expect shown == needed }
+    }
+  }
+}
+
 // Level 4 has one rod, which fits in 18 rows. Level 5 has two, which don't.
 test "each key of a burst acts only if the puzzle fits when its turn comes" {
   var player = Player(3, size: (80, 18))
-  expect player.press(each("+", "+h")).contains("Make the window bigger")
+  message = player.press(each("+", "+h"))
+  expect message.contains("Make the window bigger") and message.contains("5. First Branch")
   expect not player.app.shows_help
   screen = player.press("-h")
   expect screen.contains("4. Clothesline") and help_row(screen).starts_with("Left: nothing")
@@ -472,6 +508,25 @@ test "it takes two Qs in a row to quit" {
   expect player.press("1q").contains("Press Q again") and not player.session.has_quit()
   _ = player.press("Q")
   expect player.session.has_quit()
+}
+
+test "a small window says when Q was pressed once, and a second Q quits" {
+  var player = Player(6, size: (60, 20))
+  message = player.look()
+  expect player.press("q").contains("Press Q again to quit")
+  expect player.press("r") == message and not message.contains("Press Q again")
+  expect player.press("q").contains("Press Q again to quit") and not player.session.has_quit()
+  _ = player.press(each("q", "Q"))
+  expect player.session.has_quit()
+}
+
+test "each key cancels a first Q in a small window just as it does in a large one" {
+  key = each(every_key())
+  var small = Player(0, size: (60, 20)), large = Player(0)
+  expect small.press("q{key}").contains("Press Q again")
+    == large.press("q{key}").contains("Press Q again")
+  _ = (small.press("q"), large.press("q"))
+  expect small.session.has_quit() == large.session.has_quit()
 }
 
 type Slot = Int where 0 <= it < 7
