@@ -271,6 +271,13 @@ test "a key goes by the window's new size, even before that's been drawn" {
   expect player.press("1b").contains("You balanced it!")
 }
 
+test "a mobile whose string is far to the right still hangs from the ceiling" {
+  var player = wings()
+  lines = player.look().lines()
+  expect lines[0].char_list().find('┯') == 55 and lines[1].char_list().find('│') == 55
+  expect lines[0].contains(" 7. Two Wings ") and lines[0].count("☆") == 12
+}
+
 // Returns the keys that solve the puzzle on the screen.
 fn Player.solution_keys(self) -> Text {
   var typed = ""
