@@ -584,15 +584,76 @@ fn weights_in(text: Str) -> List<Weight> {
   text.char_list().filter_map(char => Weight.of(try char.to_digit(10)))
 }
 
+// Returns the level's number and the stars. The ceiling has to have the ┯ in this column, the
+// level's whole title and then every star, and nothing else.
+fn read_ceiling(ceiling: Str, string_column: Int) -> (Int, [Bool; level_count]) {
+  expect ceiling.count("┯") == 1 and ceiling.char_list().find('┯') == string_column
+
+  labels = ceiling.replace("┯", "━").split_text("━").filter(label => not label.is_empty()).join("━")
+  number = labels.cut('.').0.trim().to_int() else panic("the level has no number")
+  rest = labels.strip_prefix(" {number}. {levels.title(number - 1)} ") else panic("no title")
+  signs = rest.trim_prefix("━").words().list()
+  expect signs.size == level_count and signs.all(sign => sign == "★" or sign == "☆")
+
+  var stars = [false; level_count]
+  for level, sign in signs { stars[level] = sign == "★" }
+  (number, stars)
+}
+
+fn read_top(screen: Str) -> (Int, [Bool; level_count]) {
+  lines = screen.lines()
+  read_ceiling(lines[0], lines[1].char_list().find('│') else panic("there's no top string"))
+}
+
+fn only_star(level: Level) -> [Bool; level_count] {
+  var stars = [false; level_count]
+  stars[level] = true
+  stars
+}
+
+// The fewest rows that each level fits in. None may need more to make room on the ceiling.
+const least_rows: [Int; level_count] = [14, 14, 14, 14, 19, 19, 19, 24, 19, 24, 24, 24]
+
+test "every deal hangs from the ceiling, with its level and stars, in the windows that it fits" {
+  set_time_limit(300s)
+  level = each(0..level_count)
+  var player = Player(level, each(0..levels.deal_count))
+  _ = player.press(player.solution_keys())
+
+  // The widest puzzles have 14 marks between their outermost hooks, and need 75 columns.
+  (left, right) = player.app.game.puzzle.whole.extent()
+  for columns in [72, 73, 74, 75, 76, 80, 90, 100, 133] {
+    screen = player.resize((columns, least_rows[level]))
+    if columns < 75 and right - left == 14 {
+      expect screen.contains("Make the window bigger")
+    } else {
+      expect read_top(screen) == (level + 1, only_star(level))
+    }
+  }
+}
+
+test "the ceiling can be read wherever the string meets it" {
+  set_time_limit(120s)
+  level = each(0..level_count)
+  var player = Player(level)
+  _ = player.press(player.solution_keys())
+  for columns in [72, 73, 80, 133] {
+    for string_column in 0..columns {
+      var frame = Frame.new((columns, 1))
+      draw_ceiling(edit frame, player.app, string_column)
+      expect read_ceiling(frame.text().trim_end(), string_column) == (level + 1, only_star(level))
+    }
+  }
+}
+
 fn Player.read_screen(edit self) -> Model {
   (screen, mobile) = (@look(), @mobile())
-  ceiling = screen.lines()[0]
-  stars = ceiling.char_list().filter(char => char is '★' | '☆')
-  expect stars.size == level_count
+  (level, stars) = read_top(screen)
   expect screen.contains(banner_top) or not screen.contains("Press Enter")
 
-  var seen = Model {
-    level: ceiling.trim_prefix("━ ").cut('.').0.to_int() else panic("the level has no number"),
+  Model {
+    level,
+    stars,
     hung: mobile.hung,
     tray: weights_in(tray(screen)),
     picked: weights_in(tray(screen).cut_text("▶").1 else "").first(),
@@ -600,9 +661,6 @@ fn Player.read_screen(edit self) -> Model {
     shows_help: not help_row(screen).is_empty(),
     is_won: screen.contains(banner_top),
   }
-
-  for level, star in stars { seen.stars[level] = star == '★' }
-  seen
 }
 
 // Random keys hardly ever win, so `solve` does.
