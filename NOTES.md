@@ -9,6 +9,7 @@
 6. The help shows the real multiplication for the rod that I selected.
 7. I can see every hook, weight and mark, however the rods tilt.
 8. While I can't see the puzzle, no key but + and - changes it.
+9. The mobile always hangs from the ceiling, and I can always read my level and my stars.
 
 ## Other rules
 - Hanging a weight on a full hook sends the one that was there back to the tray.
@@ -29,6 +30,8 @@
 - Every level is open from the start. Changing level or puzzle takes the weights down.
 - R, N, + and - act at once, with no undo. Holding Q down counts as pressing it twice.
 - A level's star is earned by winning any of its puzzles. Nothing is saved, so stars last one run.
+- The level's name is at the ceiling's left end, and the stars are at its right. If either would
+  cover the ┯ above the top string, it moves to just inside the ┯.
 - After the last level, Enter deals another puzzle of that level.
 - A window that's too small for the puzzle, or under 72 columns, asks to be made bigger.
 - While it asks, only +, - and Q act, with Ctrl-C and Ctrl-Z. Other keys aren't kept for later.
