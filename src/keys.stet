@@ -10,17 +10,25 @@ pub fn as_pressed(key: Key, mods: Mods) -> (Key, Mods) {
   if key == :char('h') and mods is :ctrl { (:backspace, :plain) } else { (key, mods) }
 }
 
+// The puzzle and all that the child has done are the same. The reply to the last key may not be.
+spec fn is_as_it_was(now: App, earlier: App) -> Bool {
+  now.level == earlier.level
+    and now.game == earlier.game
+    and now.picked == earlier.picked
+    and now.selected_rod == earlier.selected_rod
+    and now.shows_help == earlier.shows_help
+    and now.stars == earlier.stars
+}
+
 // `sees_puzzle` is false while the window is too small for it.
 pub fn press(edit app: App, key: Key, mods: Mods, sees_puzzle: Bool) -> Outcome {
   // Out of sight, a child can lose work only by changing level.
   claim if not sees_puzzle and key is not :char('+' | '=' | '-' | '_') {
-    app.level == old app.level
-      and app.game == old app.game
-      and app.picked == old app.picked
-      and app.selected_rod == old app.selected_rod
-      and app.shows_help == old app.shows_help
-      and app.stars == old app.stars
+    is_as_it_was(app, old app)
   }
+
+  // Enter goes on only after a win.
+  claim if key is :enter and not (old app).game.is_won() { is_as_it_was(app, old app) }
 
   previous_notice = app.notice.take()
   match key {

@@ -320,6 +320,22 @@ test "Enter moves on only after a win, and each level's first win earns a star" 
   expect player.app.level == level_count - 1 and player.app.game.puzzle != last
 }
 
+test "Enter changes nothing when all the weights are hung and the rod isn't level" {
+  var player = Player(0)
+  _ = player.press("1a3b")
+  before = player.wait()
+  expect player.press("\r") == before
+  expect player.mobile().hung == [1, 3] and before.count("★") == 0
+}
+
+test "Enter changes nothing when the top rod is level and the lower ones aren't" {
+  var player = wings()
+  _ = player.press("4a1b8c2d")
+  before = player.wait()
+  expect player.dips() == [none, :left, :left] and before.contains("Not level yet")
+  expect player.press("\r") == before
+}
+
 test "+ and - change the level, as far as there are levels" {
   var player = Player(0)
   expect player.press("3a-").contains("1. Seesaw") and player.app.game.hung == [3, none]
