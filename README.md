@@ -74,6 +74,12 @@ Each proof covers the calls that return. That the program never panics or hangs 
 - **The help's numbers.** The total for each side of a rod, and which side has more, are worked out
   rightly. There's always a selected rod, and using a hook selects the one that it hangs from.
   Writing the help out is only tested.
+- **Keys that must do nothing.** Enter before a win, and any key but + and - while the puzzle can't
+  be seen, leave the level, the puzzle, the hung and picked weights, the selected rod, the help and
+  the stars as they are. Telling whether the puzzle can be seen is only tested.
+- **Room on the ceiling.** In 72 columns or more, the places for the stars and for a level's name of
+  up to 18 columns are inside the window, and clear of each other and of the top string. That the
+  names are that short, and drawing it all, are only tested.
 
 ## What's checked as it runs
 Every puzzle is built around a solution. Before it's dealt, it's checked to balance with that
@@ -91,7 +97,12 @@ versions of the rules that share no logic with the program.
 - That no mark, hook or weight is hidden. Every deal is tried at the steepest tilts, at 80 by 24, in
   the smallest window that it fits, and at the heights where its rods come closest, up to 52 rows.
   Other tilts and sizes are sampled.
+- That the ┯ is directly above the top string, and the level and all twelve stars can be read. Every
+  deal is tried at nine widths, and each level with its string in every column at four.
+- The message in a small window, at every size up to 30 by 12, and keys that come in one burst or
+  just after a resize.
 - That the help's sums, verdict and colors are those of the rod that has the brackets.
 - The keys, the tray, the stars and the win, which are compared with a plain version of the game
-  after each key. That includes the keys that should do nothing, and the common ways that terminals
-  send Backspace, Enter and the arrows. Quitting and the confetti have tests of their own.
+  after each key. That includes the keys that should do nothing, windows that are too small, and the
+  common ways that terminals send Backspace, Enter and the arrows. Quitting and the confetti have
+  tests of their own.
