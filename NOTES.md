@@ -10,6 +10,9 @@
 7. I can see every hook, weight and mark, however the rods tilt.
 8. While I can't see the puzzle, no key but + and - changes it.
 9. The mobile always hangs from the ceiling, and I can always read my level and my stars.
+10. From any position, doing just what the tips tell me wins, in at most two moves for each weight.
+11. A nudge says "So far so good" exactly when I can still win without moving anything that's hung.
+12. No star is ever lost or made smaller during a run, and a helped puzzle never earns ★.
 
 ## Other rules
 - Hanging a weight on a full hook sends the one that was there back to the tray.
@@ -28,8 +31,11 @@
 - Ctrl-H counts as Backspace, = as +, and _ as -.
 - Shift-Tab needn't work on the Linux console, which sends it as Esc and then Tab.
 - Every level is open from the start. Changing level or puzzle takes the weights down.
-- R, N, + and - act at once, with no undo. Holding Q down counts as pressing it twice.
-- A level's star is earned by winning any of its puzzles. Nothing is saved, so stars last one run.
+- R, N, + and - act at once, and only R can be undone. Holding Q down counts as pressing it twice.
+- The row of keys fits 72 columns, and has "Tab rod" only when there are several rods.
+- The prompt for a picked weight says that Esc puts it back.
+- Where there are spare hooks, the opening prompt ends "Some hooks will stay empty." It's the same
+  when it comes back between moves.
 - The level's name is at the ceiling's left end, and the stars are at its right. If either would
   cover the ┯ above the top string, it moves to just inside the ┯.
 - After the last level, Enter deals another puzzle of that level.
@@ -40,3 +46,34 @@
   and after one Q says "Press Q again to quit". In a tiny window its lines wrap, and "Make the window
   bigger" comes first, and then "Press Q again to quit".
 - Any other key cancels a first Q, in a window of any size, unless it's pressed with Ctrl.
+
+### Tips
+- T gives a nudge, another T tells the move, and further Ts repeat it, whatever other keys come
+  between. Once the hung weights or the puzzle change, T starts with a nudge again.
+- A tip aims at the winning arrangement, of all that there are, that leaves the most hung weights
+  where they are. On a tie, the smaller weight wins from hook A onward, and an empty hook is 0.
+- If a hung weight differs from that aim, the tip takes one such down, and otherwise it hangs a
+  missing one. It chooses the hook with the most rods above it, and then the earliest letter.
+- A nudge says "A weight has to move" or "So far so good", and names every hook that hangs directly
+  from that hook's rod.
+- T selects that rod, puts back any picked weight, and moves nothing else. After a win it does
+  nothing, though like any key it ends a passing reply.
+- The tip takes the prompt's place until the hung weights or the puzzle change, even while a weight
+  is picked or the help is on. A passing reply covers it until the next key.
+
+### Stepping back
+- U takes back the last change to the hung weights: hanging, replacing, taking down, or all of an R.
+  It can be repeated back to the bare mobile. Changing puzzle or level forgets the steps.
+- A key that leaves the hung weights as they were isn't a step, and doesn't end a tip. That includes
+  R on a bare mobile, and replacing a 2 with another 2.
+- U puts back any picked weight, keeps the selected rod, and lets the rods swing. With no step left,
+  it only replies "Nothing to undo.", so a picked weight stays picked.
+- U works after a win, and stepping back into a winning arrangement wins.
+
+### Stars
+- A level's star is earned by winning any of its puzzles. Nothing is saved, so stars last one run.
+- A puzzle is helped from its first told move until a different puzzle of that level is dealt. R, U,
+  and leaving the level and coming back to the same puzzle don't clear that. Nudges, H and U are free.
+- Two puzzles are the same if they have the same mobile and the same tray.
+- Winning a helped puzzle earns ✦, and says "You balanced it with a tip!" Any other win earns ★,
+  which replaces a ✦. "You have every star!" needs twelve ★, and an unhelped win.
