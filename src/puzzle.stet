@@ -30,3 +30,6 @@ pub fn Puzzle.stock(self, weight: Weight) -> Size { @solution.count(entry => ent
 
 // Returns the weights that the tray starts with. They're sorted, so they give nothing away.
 pub fn Puzzle.weights(self) -> List<Weight> { @solution.filter_map(entry => entry).sorted() }
+
+// Returns whether there are more hooks than weights.
+pub fn Puzzle.has_spare_hooks(self) -> Bool { @solution.any(entry => entry is none) }

@@ -73,7 +73,7 @@ fn draw(edit frame: Frame, app: App) {
     draw_tray(edit frame, app, desk + 2)
   }
 
-  put_centered(edit frame, desk + 5, key_hints())
+  put_centered(edit frame, desk + 5, key_hints(app))
 }
 
 // The lines come in order of need, since a tiny window shows only the first of them.
@@ -169,7 +169,7 @@ fn prompt(app: App) -> Run {
   }
 
   if app.picked is some(weight) {
-    return Run { text: "Hang the {weight}: press a hook's letter." }
+    return Run { text: "Hang the {weight}: press a hook's letter, or Esc to put it back." }
   }
 
   if app.shows_help {
@@ -180,7 +180,13 @@ fn prompt(app: App) -> Run {
     return Run { text: "Not level yet. Press a hook's letter to take its weight down." }
   }
 
-  Run { text: "Hang all the weights so that it's level. Press a weight's number." }
+  advice = if app.game.puzzle.has_spare_hooks() {
+    "Some hooks will stay empty."
+  } else {
+    "Press a weight's number."
+  }
+
+  Run { text: "Hang all the weights so that it's level. {advice}" }
 }
 
 const slot_columns = 7
@@ -212,7 +218,7 @@ fn draw_tray(edit frame: Frame, app: App, row: Int) {
   frame.put(left - 1, row + 2, "▀".repeat(width + 2), palette.wood)
 }
 
-fn key_hints() -> List<Run> {
+fn key_hints(app: App) -> List<Run> {
   hints = [
     ("H", "help"),
     ("Tab", "rod"),
@@ -223,6 +229,7 @@ fn key_hints() -> List<Run> {
   ]
   var runs = List<Run>()
   for (key, action) in hints {
+    if key == "Tab" and app.rods().size == 1 { continue }
     runs.push(Run { text: " {key}", style: palette.strong })
     runs.push(Run { text: " {action} ", style: palette.faint })
   }

@@ -73,6 +73,16 @@ fn tray(screen: Str) -> Text {
   lines[lines.size - 3].trim().replace(" ", "")
 }
 
+fn prompt_row(screen: Str) -> Text {
+  lines = screen.lines()
+  lines[lines.size - 5].trim()
+}
+
+fn keys_row(screen: Str) -> Text {
+  lines = screen.lines()
+  lines[lines.size - 1].trim()
+}
+
 // The first level's first deal has a 1 and a 3, and hooks at 1 on the left and 3 on the right.
 test "the first screen has the mobile, the tray and what to do" {
   var player = Player(0)
@@ -85,9 +95,26 @@ test "the first screen has the mobile, the tray and what to do" {
 test "a weight is picked by its number, and hung by a hook's letter in either case" {
   var player = Player(0)
   picked = player.press("3")
-  expect tray(picked) == "▌▐1▌▶▐3▌◀▐" and picked.contains("Hang the 3")
+  expect tray(picked) == "▌▐1▌▶▐3▌◀▐"
+  expect prompt_row(picked) == "Hang the 3: press a hook's letter, or Esc to put it back."
   expect tray(player.press(each("a", "A"))) == "▌▐1▌·▐"
   expect player.app.game.hung == [3, none]
+}
+
+// This puzzle of level 2 has a tray of 2 and 6, and hooks at 1 and 3 on each side.
+fn spare_hooks() -> Player { Player(1, 36) }
+
+test "the opening prompt says when some hooks will stay empty" {
+  var player = spare_hooks()
+  opening = "Hang all the weights so that it's level."
+  expect prompt_row(player.resize((72, 24))) == "{opening} Some hooks will stay empty."
+  expect prompt_row(player.press(each("+", "-"))) == "{opening} Press a weight's number."
+}
+
+test "the row of keys fits 72 columns, and has Tab only when there are several rods" {
+  var player = Player(3, size: (72, 24))
+  expect keys_row(player.look()) == "H help  R restart  N new  + - level  Q quit"
+  expect keys_row(player.press("+")) == "H help  Tab rod  R restart  N new  + - level  Q quit"
 }
 
 test "a rod tips after a move, and then the screen rests" {
