@@ -6,7 +6,12 @@ import ./party { party_frames }
 import ./swing { Tilt, is_true_tilt, swing_frames }
 
 // A reply to the last key, which is shown until the next one.
-pub type Notice = no_such_weight(Int) | already_hung(Weight) | pick_first | confirm_quit
+pub type Notice =
+  | no_such_weight(Int)
+  | already_hung(Weight)
+  | pick_first
+  | nothing_to_undo
+  | confirm_quit
 
 pub type App {
   pub readonly level: Level,
@@ -63,6 +68,11 @@ pub fn App.next_frame(edit self) { @frame += 1 }
 // Call this just before the weights change, so that the rods set off from where they're shown.
 fn App.start_swing(edit self) { (@tilts_at_move, @frame) = (@tilts(), 0) }
 
+// Call this just after the weights change.
+fn App.finish_move(edit self) {
+  if @game.is_won() { @stars[@level] = true }
+}
+
 // Picks a weight with this number from the tray, or else says why there isn't one.
 pub fn App.pick(edit self, number: Int) {
   @picked = none
@@ -105,13 +115,26 @@ pub fn App.use_hook(edit self, hook: Size) {
 
   @start_swing()
   if @picked.take() is some(weight) { @game.hang(weight, hook) } else { @game.take_down(hook) }
-  if @game.is_won() { @stars[@level] = true }
+  @finish_move()
 }
 
 pub fn App.take_all_down(edit self) {
   @start_swing()
   @picked = none
-  @game = Game.new(@game.puzzle)
+  @game.take_all_down()
+}
+
+// Takes back the last change to the hung weights.
+pub fn App.undo(edit self) {
+  previous = @game.previous else {
+    @notice = :nothing_to_undo
+    return
+  }
+
+  @start_swing()
+  @picked = none
+  @game = previous.value
+  @finish_move()
 }
 
 fn App.start_puzzle(edit self, level: Level, deal: Deal) {

@@ -1,12 +1,22 @@
-// A puzzle in play: what hangs where, and whether that wins.
+// A puzzle in play: what hangs where, how it got there, and whether that wins.
 import ./mobile { Weight, hooks_of, nothing_turns, weight_beneath }
 import ./puzzle { Puzzle }
 
 // The tray isn't stored. It's whatever isn't on a hook, so a weight can't be lost.
-pub type Game { pub readonly puzzle: Puzzle, pub readonly hung: List<Weight?> }
+pub type Game {
+  pub readonly puzzle: Puzzle,
+  pub readonly hung: List<Weight?>,
+  // The game before the last step. It's shared, since the screen copies the game for every event.
+  pub readonly previous: Frozen<Game>? = none,
+}
   claim @hung.size == @puzzle.solution.size
   // No weight is doubled.
   claim every weight: Weight { @on_hooks(weight) <= @puzzle.stock(weight) }
+  // Every step changed the hung weights, and the first one started from the bare mobile.
+  claim match @previous {
+    some(previous) => previous.puzzle == @puzzle and previous.hung != @hung
+    none => every entry in @hung { entry is none }
+  }
 
 pub fn Game.new(take puzzle: Puzzle) -> Game {
   claim result.puzzle == puzzle and every entry in result.hung { entry is none }
@@ -29,6 +39,18 @@ pub fn Game.is_tray_empty(self) -> Bool {
   true
 }
 
+// Every move goes through here. It's a step only if it changes something.
+fn Game.rearrange(edit self, take hung: List<Weight?>) {
+  proved require hung.size == @hung.size
+  proved require every weight: Weight {
+    hung.count(entry => entry == weight) <= @puzzle.stock(weight)
+  }
+
+  if hung != @hung {
+    self = Game { puzzle: copy @puzzle, hung, previous: Frozen.of(self) }
+  }
+}
+
 // Hangs a weight from the tray. Whatever was on the hook goes back there.
 pub fn Game.hang(edit self, weight: Weight, hook: Size) {
   require hook < @hung.size
@@ -38,7 +60,9 @@ pub fn Game.hang(edit self, weight: Weight, hook: Size) {
     entry == if at == hook { weight } else { (old @hung)[at] }
   }
 
-  @hung[hook] = weight
+  var hung = @hung
+  hung[hook] = weight
+  @rearrange(hung)
 }
 
 pub fn Game.take_down(edit self, hook: Size) {
@@ -48,7 +72,15 @@ pub fn Game.take_down(edit self, hook: Size) {
     if at == hook { entry is none } else { entry == (old @hung)[at] }
   }
 
-  @hung[hook] = none
+  var hung = @hung
+  hung[hook] = none
+  @rearrange(hung)
+}
+
+pub fn Game.take_all_down(edit self) {
+  claim @puzzle == old @puzzle and every entry in @hung { entry is none }
+
+  @rearrange(List.filled(@hung.size, none))
 }
 
 pub fn Game.is_won(self) -> Bool {

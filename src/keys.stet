@@ -56,6 +56,7 @@ fn type_char(edit app: App, char: Char) {
     '0'..='9' => app.pick(Int(char) - Int('0'))
     _ if 0 <= hook < app.game.hung.size => app.use_hook(hook)
     'h' | '?' => app.shows_help = not app.shows_help
+    'u' => app.undo()
     'r' => app.take_all_down()
     'n' => app.new_puzzle()
     else => {}

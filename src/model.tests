@@ -14,7 +14,13 @@ pub data Model {
   selected_rod: Int = 0,
   shows_help: Bool = false,
   is_won: Bool = false,
+  memory: Memory = Memory {},
 }
+
+// What the screen doesn't show. `steps` has the hooks and the tray before each step.
+pub data Memory { steps: List<(List<Weight?>, List<Weight>)> = [] }
+
+pub fn Model.on_screen(self) -> Model { Model { ..self, memory: Memory {} } }
 
 // Starts a puzzle with bare hooks and these weights.
 pub fn Model.start(edit self, hook_count: Size, take tray: List<Weight>) {
@@ -27,6 +33,7 @@ pub fn Model.press(edit self, key: Str, mobile: SeenMobile, sees_puzzle: Bool) -
   if not sees_puzzle and key != "+" and key != "-" { return false }
 
   (level, rod_count) = (@level, mobile.rods.size)
+  (hung, tray) = (copy @hung, copy @tray)
   match key {
     "n" => return true
     "\r" if @is_won => {
@@ -43,12 +50,14 @@ pub fn Model.press(edit self, key: Str, mobile: SeenMobile, sees_puzzle: Bool) -
       @picked = none
       for hook in 0..@hung.size { @take_down(hook) }
     }
+    "u" => if @memory.steps.pop() is some(step) { (@hung, @tray, @picked) = (step.0, step.1, none) }
     else => {
       if key.to_int() is some(number) { @picked = @tray.first_where(weight => weight == number) }
       if "abcdefg".find_bytes(key) is some(hook) and hook < @hung.size { @use_hook(hook, mobile) }
     }
   }
 
+  if @hung != hung and key != "u" { @memory.steps.push((hung, tray)) }
   @is_won = @tray.is_empty() and mobile.rods.all(seen => heavier_side(seen.rod, @hung) is none)
   if @is_won { @stars[level - 1] = true }
   @level != level

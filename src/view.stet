@@ -152,6 +152,7 @@ fn prompt(app: App) -> Run {
       :no_such_weight(number) => "This puzzle has no {number}. Pick a weight from the tray."
       :already_hung(weight) => "The {weight} is hanging up. Press its letter to take it down."
       :pick_first => "Pick a weight first: press its number."
+      :nothing_to_undo => "Nothing to undo."
       :confirm_quit => "Press Q again to quit, or carry on playing."
     }
 
@@ -221,6 +222,7 @@ fn draw_tray(edit frame: Frame, app: App, row: Int) {
 fn key_hints(app: App) -> List<Run> {
   hints = [
     ("H", "help"),
+    ("U", "undo"),
     ("Tab", "rod"),
     ("R", "restart"),
     ("N", "new"),

@@ -113,8 +113,9 @@ test "the opening prompt says when some hooks will stay empty" {
 
 test "the row of keys fits 72 columns, and has Tab only when there are several rods" {
   var player = Player(3, size: (72, 24))
-  expect keys_row(player.look()) == "H help  R restart  N new  + - level  Q quit"
-  expect keys_row(player.press("+")) == "H help  Tab rod  R restart  N new  + - level  Q quit"
+  expect keys_row(player.look()) == "H help  U undo  R restart  N new  + - level  Q quit"
+  expect keys_row(player.press("+"))
+    == "H help  U undo  Tab rod  R restart  N new  + - level  Q quit"
 }
 
 test "a rod tips after a move, and then the screen rests" {
@@ -379,6 +380,68 @@ test "N always brings a different puzzle of the same level" {
   }
 }
 
+test "U takes back each change to the hung weights, as far as the bare mobile" {
+  var player = wings()
+  _ = player.press("1a4b2acrr")
+  key = each("u", "U")
+  steps: List<List<Weight?>> = [
+    [2, 4, none, none],
+    [1, 4, none, none],
+    [1, none, none, none],
+    [none, none, none, none],
+  ]
+  for hung in steps {
+    expect not player.press(key).contains("Nothing to undo") and player.mobile().hung == hung
+  }
+
+  expect prompt_row(player.press(key)) == "Nothing to undo."
+}
+
+test "changing puzzle or level forgets the steps" {
+  var player = wings()
+  expect prompt_row(player.press(each("1a+-u", "1anu", "1a4b2c8d\ru"))) == "Nothing to undo."
+}
+
+// This puzzle of level 12 has a tray of 2, 2, 4, 6, 6, 8 and 8.
+fn grand_mobile() -> Player { Player(11, 13) }
+
+test "replacing a weight with one like it isn't a step" {
+  var player = grand_mobile()
+  _ = player.press("2a2au")
+  expect player.mobile().hung.all(entry => entry is none)
+}
+
+test "U puts back the picked weight, keeps the selected rod and lets the rods swing" {
+  var player = wings()
+  _ = player.press("1a4b\t2")
+  _ = player.wait()
+  expect player.app.tilts() == [-85, 0, 0]
+  _ = player.press("u")
+  seen = player.read_screen()
+  expect seen.picked is none and seen.selected_rod == 2
+
+  // The rods set off from where they were, but one that doesn't balance can't look level.
+  expect player.app.tilts() == [-85, -1, 0]
+  player.expect_true_dips_soon()
+  player.expect_true_dips_at_rest()
+}
+
+test "with no step left, U only replies" {
+  var player = wings()
+  before = player.press("2")
+  expect prompt_row(player.press("u")) == "Nothing to undo." and not player.app.is_animating()
+  expect player.press("z") == before
+}
+
+test "U steps out of a win, and back into one" {
+  var player = wings()
+  screen = player.press("1a4b2c8du")
+  expect tray(screen) == "▌···▐8▌▐" and screen.count("★") == 1
+  expect not player.press(each("8dr", "8da")).contains(banner_top)
+  expect player.press("u").contains(banner_top) and player.look().contains("You balanced it!")
+  expect player.press("\r").contains("8. Staircase")
+}
+
 fn help_row(screen: Str) -> Text {
   lines = screen.lines()
   lines[lines.size - 6].trim()
@@ -582,7 +645,7 @@ test "each key cancels a first Q in a small window just as it does in a large on
 type Slot = Int where 0 <= it < 7
 type Step = hang(Slot, Slot) | pick(Weight) | use_hook(Slot) | other(u8) | character(Char) | pause
 
-const other_keys = ["h", "\t", "\x1b[D", "\r", "\x7f", "r", "n", "+", "-", "q"]
+const other_keys = ["h", "\t", "\x1b[D", "\r", "\x7f", "r", "n", "+", "-", "q", "u"]
 
 fn Player.take_step(edit self, step: Step) -> Text {
   weights = @app.game.puzzle.weights()
@@ -707,7 +770,7 @@ fn Player.read_screen(edit self) -> Model {
 }
 
 // Random keys hardly ever win, so `solve` does.
-type Move = hang(Slot, Slot) | solve | key(u8)
+type Move = hang(Slot, Slot) | solve | undo | key(u8)
 
 // These are on both sides of the sizes at which the puzzles stop fitting.
 const windows: [(Int, Int); 8] = [
@@ -724,6 +787,7 @@ const windows: [(Int, Int); 8] = [
 const model_keys = [
   "1", "2", "3", "4", "5", "6", "7", "8", "9", "a", "b", "c", "d", "e", "f", "g", "h", "?", "\t",
   "\x1b[Z", "\x1b[A", "\x1b[B", "\x1b[C", "\x1b[D", "\x1b", "\x7f", "\r", "r", "n", "+", "-", "z",
+  "u",
 ]
 
 fn Player.keys_for(self, move: Move) -> List<Text> {
@@ -731,6 +795,7 @@ fn Player.keys_for(self, move: Move) -> List<Text> {
   match move {
     :hang(slot, hook) => ["{weights[slot % weights.size]}", "{Char(u8(Int('a') + hook))}"]
     :solve => "r{@solution_keys().lower_ascii()}".char_list().map(char => "{char}")
+    :undo => ["u"]
     :key(choice) => [model_keys[choice % model_keys.size]]
   }
 }
@@ -769,7 +834,7 @@ fn Player.press_with(edit self, edit model: Model, key: Str, window: (Int, Int) 
     expect @mobile().whole == before.whole
   }
 
-  expect @read_screen() == model
+  expect @read_screen() == model.on_screen()
 }
 
 fn Player.start_model(edit self) -> Model {
@@ -817,7 +882,7 @@ test "the screen agrees with a plain version of the game after any moves" (
     for key in player.keys_for(move) { player.press_with(edit model, key) }
   }
 
-  expect player.read_screen() == model
+  expect player.read_screen() == model.on_screen()
 }
 
 test "the screen agrees with a plain version of the game as the window shrinks and grows" (
@@ -834,5 +899,5 @@ test "the screen agrees with a plain version of the game as the window shrinks a
     }
   }
 
-  expect player.read_screen() == model
+  expect player.read_screen() == model.on_screen()
 }
