@@ -1,4 +1,4 @@
-// The spec's rules for a rod, written plainly. They share no code with the program.
+// The spec's rules for rods and for winning, written plainly. They share no code with the program.
 import ./mobile { Load, Rod, Side, Weight }
 
 // Returns the weights that hang from a load, from left to right.
@@ -35,4 +35,21 @@ pub fn multiplication(rod: Rod, side: Side, hung: [Weight?]) -> Text {
   }
 
   if products.is_empty() { "nothing = 0" } else { "{products.join(" + ")} = {total}" }
+}
+
+// Puts each weight on each free hook in turn, and returns the arrangements that level every rod.
+pub fn ways_to_win(rods: [Rod], hook_count: Size, tray: [Weight]) -> List<List<Weight?>> {
+  var arrangements = Set.of([List.filled<Weight?>(hook_count, none)])
+  for weight in tray {
+    var fuller = Set<List<Weight?>>()
+    for hung in arrangements {
+      for hook, entry in hung {
+        if entry is none { fuller.add(hung[..hook] + [weight] + hung[hook + 1..]) }
+      }
+    }
+
+    arrangements = fuller
+  }
+
+  arrangements.keys().filter(hung => rods.all(rod => heavier_side(rod, hung) is none))
 }
