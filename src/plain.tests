@@ -53,3 +53,61 @@ pub fn ways_to_win(rods: [Rod], hook_count: Size, tray: [Weight]) -> List<List<W
 
   arrangements.keys().filter(hung => rods.all(rod => heavier_side(rod, hung) is none))
 }
+
+const letters = ["A", "B", "C", "D", "E", "F", "G"]
+
+// Returns how many rods are above each of a load's hooks, from left to right.
+fn depths(load: Load) -> List<Int> {
+  :rod(rod) = load else return [0]
+  rod.arms.flat_map(arm => depths(arm.load)).map(depth => depth + 1)
+}
+
+fn staying(hung: [Weight?], win: [Weight?]) -> Int {
+  List.filled_by(hung.size, hook => Int(hung[hook] is not none and hung[hook] == win[hook])).sum()
+}
+
+fn is_nearer(hung: [Weight?], win: [Weight?], other: [Weight?]) -> Bool {
+  if staying(hung, win) != staying(hung, other) { return staying(hung, win) > staying(hung, other) }
+  for hook in 0..hung.size {
+    if win[hook] != other[hook] { return (win[hook] else 0) < (other[hook] else 0) }
+  }
+
+  false
+}
+
+// `rod` is a position in the list of rods.
+pub data PlainTip { rod: Int, nudge: Text, move: Text }
+
+// Returns the tip that NOTES.md gives for a position that isn't won. The top rod comes first.
+pub fn tip_for(rods: [Rod], wins: [List<Weight?>], hung: [Weight?]) -> PlainTip {
+  var aim = wins[0]
+  for win in wins {
+    if is_nearer(hung, win, aim) { aim = win }
+  }
+
+  differing = List.filled_by(hung.size, hook => hook).filter(hook => hung[hook] != aim[hook])
+  wrong = differing.filter(hook => hung[hook] is not none)
+  hooks = if wrong.is_empty() { differing } else { wrong }
+  depth = depths(:rod(rods[0]))
+  chosen = hooks.sorted_by(hook => (-depth[hook], letters[hook]))[0]
+
+  rod = rods.find_where(each_rod => each_rod.arms.any(arm => arm.load == :hook(chosen)))
+    else panic("the hook is on no rod")
+  named =
+    rods[rod].arms.filter_map(arm => if arm.load is :hook(hook) { letters[hook] } else { none })
+  names = match named {
+    [a] => "{a}"
+    [a, b] => "{a} and {b}"
+    [a, b, c] => "{a}, {b} and {c}"
+    [a, b, c, d] => "{a}, {b}, {c} and {d}"
+    else => panic("no rod has more than four hooks")
+  }
+
+  (opening, move) = if hung[chosen] is some(weight) {
+    ("A weight has to move.", "Take the {weight} down: press {letters[chosen]}.")
+  } else {
+    ("So far so good.", "Hang the {aim[chosen] else 0} on {letters[chosen]}.")
+  }
+
+  PlainTip { rod, nudge: "{opening} Think about {names}.", move }
+}
