@@ -43,6 +43,7 @@ window that's too small for the puzzle says so, and until it fits, only +, - and
 | A to G | Hangs the picked weight on that hook. With none picked, takes down the one that's there |
 | Esc or Backspace | Puts the picked weight back |
 | H or ? | Shows or hides the multiplication on each side of the selected rod, which has `[●]` |
+| T | Gives a nudge. Another T tells the move |
 | U | Takes back the last change to the hung weights |
 | Tab, Right or Down | Selects the next rod |
 | Shift-Tab, Left or Up | Selects the rod before |

@@ -4,6 +4,7 @@ import ./levels { Deal, Level, deal_count, level_count }
 import ./mobile { Rod, Weight, rods_of, turning }
 import ./party { party_frames }
 import ./swing { Tilt, is_true_tilt, swing_frames }
+import ./tips { Tip, next_tip }
 
 // A reply to the last key, which is shown until the next one.
 pub type Notice =
@@ -12,6 +13,9 @@ pub type Notice =
   | pick_first
   | nothing_to_undo
   | confirm_quit
+
+// How much of a tip the child has been given.
+pub type Advice = nudge(Tip) | move(Tip)
 
 pub type App {
   pub readonly level: Level,
@@ -24,6 +28,7 @@ pub type App {
   pub readonly selected_rod: Size = 0,
   pub shows_help: Bool = false,
   pub notice: Notice? = none,
+  pub readonly advice: Advice? = none,
   // Each rod's tilt when the last move was made, and the frames that have been shown since.
   tilts_at_move: List<Tilt>,
   pub readonly frame: Size = swing_frames,
@@ -65,11 +70,14 @@ pub fn App.is_animating(self) -> Bool {
 
 pub fn App.next_frame(edit self) { @frame += 1 }
 
-// Call this just before the weights change, so that the rods set off from where they're shown.
-fn App.start_swing(edit self) { (@tilts_at_move, @frame) = (@tilts(), 0) }
+// Every move goes through here, with the game that it leads to.
+fn App.make_move(edit self, take game: Game) {
+  proved require game.puzzle == @game.puzzle
 
-// Call this just after the weights change.
-fn App.finish_move(edit self) {
+  // The rods set off from where they're shown.
+  (@tilts_at_move, @frame) = (@tilts(), 0)
+  if game.hung != @game.hung { @advice = none }
+  (@game, @picked) = (game, none)
   if @game.is_won() { @stars[@level] = true }
 }
 
@@ -113,28 +121,31 @@ pub fn App.use_hook(edit self, hook: Size) {
     return
   }
 
-  @start_swing()
-  if @picked.take() is some(weight) { @game.hang(weight, hook) } else { @game.take_down(hook) }
-  @finish_move()
+  var game = @game
+  if @picked is some(weight) { game.hang(weight, hook) } else { game.take_down(hook) }
+  @make_move(game)
 }
 
 pub fn App.take_all_down(edit self) {
-  @start_swing()
-  @picked = none
-  @game.take_all_down()
+  var game = @game
+  game.take_all_down()
+  @make_move(game)
 }
 
 // Takes back the last change to the hung weights.
 pub fn App.undo(edit self) {
-  previous = @game.previous else {
-    @notice = :nothing_to_undo
-    return
+  match @game.previous {
+    some(previous) => @make_move(previous.value)
+    none => @notice = :nothing_to_undo
   }
+}
 
-  @start_swing()
+// Gives a nudge, or tells the move if there's been a nudge already. A won game has no tip.
+pub fn App.ask_for_tip(edit self) {
+  tip = next_tip(@game) else return
   @picked = none
-  @game = previous.value
-  @finish_move()
+  @selected_rod = tip.rod(@game.puzzle.whole)
+  @advice = if @advice is none { :nudge(tip) } else { :move(tip) }
 }
 
 fn App.start_puzzle(edit self, level: Level, deal: Deal) {

@@ -17,6 +17,7 @@ spec fn is_as_it_was(now: App, earlier: App) -> Bool {
     and now.picked == earlier.picked
     and now.selected_rod == earlier.selected_rod
     and now.shows_help == earlier.shows_help
+    and now.advice == earlier.advice
     and now.stars == earlier.stars
 }
 
@@ -56,6 +57,7 @@ fn type_char(edit app: App, char: Char) {
     '0'..='9' => app.pick(Int(char) - Int('0'))
     _ if 0 <= hook < app.game.hung.size => app.use_hook(hook)
     'h' | '?' => app.shows_help = not app.shows_help
+    't' => app.ask_for_tip()
     'u' => app.undo()
     'r' => app.take_all_down()
     'n' => app.new_puzzle()

@@ -1,7 +1,7 @@
 // A plain version of the game, written from README.md's table of keys and from NOTES.md.
 import ./levels { level_count }
 import ./mobile { Weight }
-import ./plain { heavier_side }
+import ./plain { heavier_side, tip_for, ways_to_win }
 import ./reading { SeenMobile }
 
 // What a child can tell from the screen. `level` counts from 1, as the screen does.
@@ -17,8 +17,12 @@ pub data Model {
   memory: Memory = Memory {},
 }
 
-// What the screen doesn't show. `steps` has the hooks and the tray before each step.
-pub data Memory { steps: List<(List<Weight?>, List<Weight>)> = [] }
+// What the screen may not show.
+pub data Memory {
+  // The hooks and the tray before each step.
+  steps: List<(List<Weight?>, List<Weight>)> = [],
+  tip: Text? = none,
+}
 
 pub fn Model.on_screen(self) -> Model { Model { ..self, memory: Memory {} } }
 
@@ -50,6 +54,7 @@ pub fn Model.press(edit self, key: Str, mobile: SeenMobile, sees_puzzle: Bool) -
       @picked = none
       for hook in 0..@hung.size { @take_down(hook) }
     }
+    "t" if not @is_won => @ask_for_tip(mobile)
     "u" => if @memory.steps.pop() is some(step) { (@hung, @tray, @picked) = (step.0, step.1, none) }
     else => {
       if key.to_int() is some(number) { @picked = @tray.first_where(weight => weight == number) }
@@ -58,9 +63,18 @@ pub fn Model.press(edit self, key: Str, mobile: SeenMobile, sees_puzzle: Bool) -
   }
 
   if @hung != hung and key != "u" { @memory.steps.push((hung, tray)) }
+  if @hung != hung { @memory.tip = none }
   @is_won = @tray.is_empty() and mobile.rods.all(seen => heavier_side(seen.rod, @hung) is none)
   if @is_won { @stars[level - 1] = true }
   @level != level
+}
+
+fn Model.ask_for_tip(edit self, mobile: SeenMobile) {
+  rods = mobile.rods.map(seen => seen.rod)
+  wins = ways_to_win(rods, @hung.size, @tray + @hung.filter_map(entry => entry))
+  tip = tip_for(rods, wins, @hung)
+  @memory.tip = if @memory.tip is none { tip.nudge } else { tip.move }
+  (@selected_rod, @picked) = (tip.rod, none)
 }
 
 fn Model.use_hook(edit self, hook: Size, mobile: SeenMobile) {

@@ -169,6 +169,12 @@ fn prompt(app: App) -> Run {
     return Run { text: "{praise} Press Enter for the next puzzle.", style: palette.level }
   }
 
+  match app.advice {
+    some(:nudge(tip)) => return Run { text: tip.nudge_text(app.game.puzzle.whole) }
+    some(:move(tip)) => return Run { text: tip.move_text() }
+    none => {}
+  }
+
   if app.picked is some(weight) {
     return Run { text: "Hang the {weight}: press a hook's letter, or Esc to put it back." }
   }
@@ -181,13 +187,13 @@ fn prompt(app: App) -> Run {
     return Run { text: "Not level yet. Press a hook's letter to take its weight down." }
   }
 
-  advice = if app.game.puzzle.has_spare_hooks() {
+  ending = if app.game.puzzle.has_spare_hooks() {
     "Some hooks will stay empty."
   } else {
     "Press a weight's number."
   }
 
-  Run { text: "Hang all the weights so that it's level. {advice}" }
+  Run { text: "Hang all the weights so that it's level. {ending}" }
 }
 
 const slot_columns = 7
@@ -222,6 +228,7 @@ fn draw_tray(edit frame: Frame, app: App, row: Int) {
 fn key_hints(app: App) -> List<Run> {
   hints = [
     ("H", "help"),
+    ("T", "tip"),
     ("U", "undo"),
     ("Tab", "rod"),
     ("R", "restart"),

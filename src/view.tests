@@ -113,9 +113,9 @@ test "the opening prompt says when some hooks will stay empty" {
 
 test "the row of keys fits 72 columns, and has Tab only when there are several rods" {
   var player = Player(3, size: (72, 24))
-  expect keys_row(player.look()) == "H help  U undo  R restart  N new  + - level  Q quit"
+  expect keys_row(player.look()) == "H help  T tip  U undo  R restart  N new  + - level  Q quit"
   expect keys_row(player.press("+"))
-    == "H help  U undo  Tab rod  R restart  N new  + - level  Q quit"
+    == "H help  T tip  U undo  Tab rod  R restart  N new  + - level  Q quit"
 }
 
 test "a rod tips after a move, and then the screen rests" {
@@ -442,6 +442,86 @@ test "U steps out of a win, and back into one" {
   expect player.press("\r").contains("8. Staircase")
 }
 
+// Returns the prompt just after these keys.
+fn Player.hear(edit self, typed: Str) -> Text { prompt_row(@press(typed)) }
+
+test "T leads out of a dead end, with a nudge and then the move" {
+  var player = wings()
+  _ = player.press("2a8b")
+  _ = player.wait()
+  expect player.dips()[1] is none
+  key = each("t", "T")
+  expect player.hear(key) == "A weight has to move. Think about A and B."
+  for _ in 0..2 { expect player.hear(key) == "Take the 2 down: press A." }
+  expect player.hear("att") == "Take the 8 down: press B."
+  expect player.hear("bt") == "So far so good. Think about A and B."
+  for keys in ["t", "h", "1"] { expect player.hear(keys) == "Hang the 1 on A." }
+  expect player.hear("a") == Verdict.left_dips.words
+}
+
+test "T puts back the picked weight and selects its rod, and after a win it does nothing" {
+  var player = wings()
+  expect player.hear("1a4b8t") == "So far so good. Think about C and D."
+  seen = player.read_screen()
+  expect seen.picked is none and seen.selected_rod == 2 and seen.hung == [1, 4, none, none]
+  won = player.press("2c8d")
+  expect won.count("★") == 1 and player.press("t") == won and player.press("t") == won
+}
+
+test "a tip aims at the win that keeps the most, and then at the one with smaller weights first" {
+  var player = Player(3, 27)
+  expect player.hear("t") == "So far so good. Think about A, B, C and D."
+  expect player.hear("t") == "Hang the 2 on A."
+  expect player.hear("6ctt") == "Hang the 3 on A."
+  expect player.hear("r2a4b6ctt") == "Take the 2 down: press A."
+  expect player.hear("r2a4btt") == "Take the 4 down: press B."
+}
+
+test "in a tie between wins, an empty hook counts as 0" {
+  var player = spare_hooks()
+  expect not player.look().contains("Tab rod")
+  expect player.hear("tt") == "Hang the 6 on B."
+  expect player.hear("2att") == "Hang the 6 on C."
+}
+
+test "the tips start from the lowest rods" {
+  var player = grand_mobile()
+  expect player.hear("2at") == "A weight has to move. Think about A."
+  expect player.hear("t") == "Take the 2 down: press A."
+  _ = player.press("a")
+  for (weight, hook) in [(4, 'C'), (8, 'D'), (6, 'E'), (2, 'F'), (8, 'B'), (2, 'G'), (6, 'A')] {
+    expect player.hear("tt") == "Hang the {weight} on {hook}."
+    _ = player.press("{weight}{hook}")
+  }
+
+  expect player.look().contains(banner_top)
+}
+
+test "a passing reply covers a tip until the next key" {
+  var player = wings()
+  (key, reply) = each(("q", "Press Q again"), ("7", "has no 7"), ("a", "Pick a"), ("u", "Nothing"))
+  nudge = player.hear("t")
+  expect player.hear(key).contains(reply) and player.hear("z") == nudge
+  expect player.hear("{key}t") == "Hang the 1 on A."
+}
+
+test "a tip lasts until the hung weights or the puzzle change, even if they change back" {
+  var player = grand_mobile()
+  nudge = player.hear("2at")
+  expect player.hear(each("2a", "+", "\t", "\r", "4\x7f")) == nudge
+  expect tip_on(player.press(each("4bu", "ru", "-+2a"))) is none and player.hear("t") == nudge
+}
+
+test "T and U do nothing in a small window" {
+  var player = wings()
+  _ = player.press("1at")
+  _ = player.resize((60, 20))
+  _ = player.press("ttu")
+  expect prompt_row(player.resize((80, 24))) == "So far so good. Think about A and B."
+  expect player.mobile().hung == [1, none, none, none]
+  expect player.press("4b2c8d").count("★") == 1
+}
+
 fn help_row(screen: Str) -> Text {
   lines = screen.lines()
   lines[lines.size - 6].trim()
@@ -645,7 +725,7 @@ test "each key cancels a first Q in a small window just as it does in a large on
 type Slot = Int where 0 <= it < 7
 type Step = hang(Slot, Slot) | pick(Weight) | use_hook(Slot) | other(u8) | character(Char) | pause
 
-const other_keys = ["h", "\t", "\x1b[D", "\r", "\x7f", "r", "n", "+", "-", "q", "u"]
+const other_keys = ["h", "\t", "\x1b[D", "\r", "\x7f", "r", "n", "+", "-", "q", "t", "u"]
 
 fn Player.take_step(edit self, step: Step) -> Text {
   weights = @app.game.puzzle.weights()
@@ -770,7 +850,7 @@ fn Player.read_screen(edit self) -> Model {
 }
 
 // Random keys hardly ever win, so `solve` does.
-type Move = hang(Slot, Slot) | solve | undo | key(u8)
+type Move = hang(Slot, Slot) | solve | tip | undo | key(u8)
 
 // These are on both sides of the sizes at which the puzzles stop fitting.
 const windows: [(Int, Int); 8] = [
@@ -787,7 +867,7 @@ const windows: [(Int, Int); 8] = [
 const model_keys = [
   "1", "2", "3", "4", "5", "6", "7", "8", "9", "a", "b", "c", "d", "e", "f", "g", "h", "?", "\t",
   "\x1b[Z", "\x1b[A", "\x1b[B", "\x1b[C", "\x1b[D", "\x1b", "\x7f", "\r", "r", "n", "+", "-", "z",
-  "u",
+  "t", "u",
 ]
 
 fn Player.keys_for(self, move: Move) -> List<Text> {
@@ -795,6 +875,7 @@ fn Player.keys_for(self, move: Move) -> List<Text> {
   match move {
     :hang(slot, hook) => ["{weights[slot % weights.size]}", "{Char(u8(Int('a') + hook))}"]
     :solve => "r{@solution_keys().lower_ascii()}".char_list().map(char => "{char}")
+    :tip => ["t"]
     :undo => ["u"]
     :key(choice) => [model_keys[choice % model_keys.size]]
   }
@@ -835,6 +916,16 @@ fn Player.press_with(edit self, edit model: Model, key: Str, window: (Int, Int) 
   }
 
   expect @read_screen() == model.on_screen()
+  if @app.notice is none { expect tip_on(@look()) == model.memory.tip }
+}
+
+fn tip_on(screen: Str) -> Text? {
+  said = prompt_row(screen)
+  if ["Think about", "down: press", " on "].any(words => said.contains(words)) {
+    said
+  } else {
+    none
+  }
 }
 
 fn Player.start_model(edit self) -> Model {
@@ -857,8 +948,8 @@ test "each key does what a plain version of the game does, however the terminal 
   var player = Player(each(0, 6, 11))
   var model = player.start_model()
 
-  // This plays to the middle of a puzzle, or to a win.
-  opening = each("1a2b3", "h1a2b3c4d5e6f7g\t2", player.solution_keys().lower_ascii())
+  // This plays to the middle of a puzzle, to a nudge, to a told move, or to a win.
+  opening = each("1a2b3", "t", "1a2btt", "h1a2b3c4d5e6f7g\t2", player.solution_keys().lower_ascii())
   for char in opening.chars { player.press_with(edit model, "{char}") }
 
   // No puzzle fits the second window, and only those with one rod fit the third.
