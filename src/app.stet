@@ -3,6 +3,7 @@ import ./game { Game }
 import ./levels { Deal, Level, deal_count, level_count }
 import ./mobile { Rod, Weight, rods_of, turning }
 import ./party { party_frames }
+import ./puzzle { Puzzle }
 import ./swing { Tilt, is_true_tilt, swing_frames }
 import ./tips { Tip, next_tip }
 
@@ -17,11 +18,19 @@ pub type Notice =
 // How much of a tip the child has been given.
 pub type Advice = nudge(Tip) | move(Tip)
 
+// A win with a told move earns a small star.
+pub table Star | rank: Int {
+  unearned     | 0
+  small        | 1
+  full         | 2
+}
+
 pub type App {
   pub readonly level: Level,
   deal: Deal,
-  // Whether each level has been won.
-  pub readonly stars: [Bool; level_count] = [false; level_count],
+  pub readonly stars: [Star; level_count] = [:unearned; level_count],
+  // The puzzle that was last dealt at each level, if a move was told in it.
+  pub readonly helped: [Puzzle?; level_count] = [none; level_count],
   pub readonly game: Game,
   pub readonly picked: Weight? = none,
   // A position in `rods()`.
@@ -70,6 +79,8 @@ pub fn App.is_animating(self) -> Bool {
 
 pub fn App.next_frame(edit self) { @frame += 1 }
 
+pub fn App.is_helped(self) -> Bool { @helped[@level] is not none }
+
 // Every move goes through here, with the game that it leads to.
 fn App.make_move(edit self, take game: Game) {
   proved require game.puzzle == @game.puzzle
@@ -78,7 +89,9 @@ fn App.make_move(edit self, take game: Game) {
   (@tilts_at_move, @frame) = (@tilts(), 0)
   if game.hung != @game.hung { @advice = none }
   (@game, @picked) = (game, none)
-  if @game.is_won() { @stars[@level] = true }
+  if @game.is_won() and @stars[@level] is not :full {
+    @stars[@level] = if @is_helped() { :small } else { :full }
+  }
 }
 
 // Picks a weight with this number from the tray, or else says why there isn't one.
@@ -109,9 +122,14 @@ pub fn App.use_hook(edit self, hook: Size) {
   claim rods_of(@game.puzzle.whole)[@selected_rod].arms.any(arm => arm.load == :hook(hook))
 
   // A move that wins earns this level's star. Nothing else about the stars changes.
-  claim if @game.hung != old @game.hung and @game.is_won() { @stars[@level] }
-  claim every level, has_star in @stars {
-    has_star == (old @stars)[level] or (has_star and level == @level and @game.is_won())
+  claim if @game.hung != old @game.hung and @game.is_won() {
+    @stars[@level]
+      == if @is_helped() and (old @stars)[@level] is not :full { :small } else { :full }
+  }
+
+  claim every level, star in @stars {
+    star == (old @stars)[level]
+      or (star.rank > (old @stars)[level].rank and level == @level and @game.is_won())
   }
 
   @selected_rod =
@@ -146,10 +164,14 @@ pub fn App.ask_for_tip(edit self) {
   @picked = none
   @selected_rod = tip.rod(@game.puzzle.whole)
   @advice = if @advice is none { :nudge(tip) } else { :move(tip) }
+  if @advice is some(:move(_)) { @helped[@level] = @game.puzzle }
 }
 
 fn App.start_puzzle(edit self, level: Level, deal: Deal) {
-  self = App { ..App.new(level, deal), stars: @stars, shows_help: @shows_help }
+  self = App { ..App.new(level, deal), stars: @stars, helped: @helped, shows_help: @shows_help }
+  if @helped[level] is some(puzzle) and not puzzle.looks_like(@game.puzzle) {
+    @helped[level] = none
+  }
 }
 
 pub fn App.go_to_level(edit self, level: Level) { @start_puzzle(level, @deal) }

@@ -18,6 +18,7 @@ spec fn is_as_it_was(now: App, earlier: App) -> Bool {
     and now.selected_rod == earlier.selected_rod
     and now.shows_help == earlier.shows_help
     and now.advice == earlier.advice
+    and now.helped == earlier.helped
     and now.stars == earlier.stars
 }
 

@@ -1,13 +1,13 @@
 // A plain version of the game, written from README.md's table of keys and from NOTES.md.
 import ./levels { level_count }
-import ./mobile { Weight }
+import ./mobile { Load, Weight }
 import ./plain { heavier_side, tip_for, ways_to_win }
 import ./reading { SeenMobile }
 
 // What a child can tell from the screen. `level` counts from 1, as the screen does.
 pub data Model {
   level: Int,
-  stars: [Bool; level_count] = [false; level_count],
+  stars: [Char; level_count] = ['☆'; level_count],
   hung: List<Weight?> = [],
   tray: List<Weight> = [],
   picked: Weight? = none,
@@ -22,14 +22,22 @@ pub data Memory {
   // The hooks and the tray before each step.
   steps: List<(List<Weight?>, List<Weight>)> = [],
   tip: Text? = none,
+  // The mobile and the tray that were last dealt at each level, and the levels where those had
+  // help.
+  dealt: Map<Int, (Load, List<Weight>)> = Map(),
+  helped: Set<Int> = Set(),
 }
 
 pub fn Model.on_screen(self) -> Model { Model { ..self, memory: Memory {} } }
 
 // Starts a puzzle with bare hooks and these weights.
-pub fn Model.start(edit self, hook_count: Size, take tray: List<Weight>) {
-  hung = List.filled<Weight?>(hook_count, none)
-  self = Model { level: @level, stars: @stars, shows_help: @shows_help, hung, tray }
+pub fn Model.start(edit self, mobile: SeenMobile, take tray: List<Weight>) {
+  var memory = Memory { dealt: @memory.dealt, helped: @memory.helped }
+  if memory.dealt.get(@level) != (mobile.whole, tray) { memory.helped.swap_remove(@level) }
+  memory.dealt[@level] = (mobile.whole, tray)
+
+  hung = List.filled<Weight?>(mobile.hung.size, none)
+  self = Model { level: @level, stars: @stars, shows_help: @shows_help, hung, tray, memory }
 }
 
 // Only the shape of `mobile` is used. Returns true if the key brings another puzzle.
@@ -65,7 +73,8 @@ pub fn Model.press(edit self, key: Str, mobile: SeenMobile, sees_puzzle: Bool) -
   if @hung != hung and key != "u" { @memory.steps.push((hung, tray)) }
   if @hung != hung { @memory.tip = none }
   @is_won = @tray.is_empty() and mobile.rods.all(seen => heavier_side(seen.rod, @hung) is none)
-  if @is_won { @stars[level - 1] = true }
+  if @is_won and not @memory.helped.has(level) { @stars[level - 1] = '★' }
+  if @is_won and @stars[level - 1] == '☆' { @stars[level - 1] = '✦' }
   @level != level
 }
 
@@ -74,6 +83,7 @@ fn Model.ask_for_tip(edit self, mobile: SeenMobile) {
   wins = ways_to_win(rods, @hung.size, @tray + @hung.filter_map(entry => entry))
   tip = tip_for(rods, wins, @hung)
   @memory.tip = if @memory.tip is none { tip.nudge } else { tip.move }
+  if @memory.tip == tip.move { @memory.helped.add(@level) }
   (@selected_rod, @picked) = (tip.rod, none)
 }
 

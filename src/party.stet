@@ -9,7 +9,7 @@ pub const party_frames = 100
 // The last piece of confetti sets off early enough to be gone when the party ends.
 const slowest_fall_frames = 50
 
-// There is no ★ here, since that stands for a level that was won.
+// There is no ★ or ✦ here, since those stand for a level that was won.
 const confetti = ["*", "•", "▪", "◆", "+", "o", "~"]
 
 fn rainbow(step: Int) -> Style {

@@ -130,9 +130,14 @@ fn draw_ceiling(edit frame: Frame, app: App, string_column: Int) {
   frame.put(0, 0, "━".repeat(frame.columns), palette.wood)
   frame.put(string_column, 0, "┯", palette.wood)
   frame.put(name_column, 0, name, palette.strong)
-  for level, is_won in app.stars {
-    (star, style) = if is_won { (" ★ ", palette.gold) } else { (" ☆ ", palette.faint) }
-    frame.put(stars_column + 2 * level, 0, star, style)
+  for level, star in app.stars {
+    (sign, style) = match star {
+      :unearned => (" ☆ ", palette.faint)
+      :small => (" ✦ ", palette.gold)
+      :full => (" ★ ", palette.gold)
+    }
+
+    frame.put(stars_column + 2 * level, 0, sign, style)
   }
 }
 
@@ -160,7 +165,9 @@ fn prompt(app: App) -> Run {
   }
 
   if app.game.is_won() {
-    praise = if app.stars.all(is_won => is_won) {
+    praise = if app.is_helped() {
+      "You balanced it with a tip!"
+    } else if app.stars.all(star => star is :full) {
       "You have every star!"
     } else {
       "You balanced it!"

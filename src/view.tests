@@ -494,7 +494,7 @@ test "the tips start from the lowest rods" {
     _ = player.press("{weight}{hook}")
   }
 
-  expect player.look().contains(banner_top)
+  expect player.star() == '✦'
 }
 
 test "a passing reply covers a tip until the next key" {
@@ -520,6 +520,87 @@ test "T and U do nothing in a small window" {
   expect prompt_row(player.resize((80, 24))) == "So far so good. Think about A and B."
   expect player.mobile().hung == [1, none, none, none]
   expect player.press("4b2c8d").count("★") == 1
+}
+
+// Returns the star of the level that's showing.
+fn Player.star(edit self) -> Char {
+  (number, stars) = read_top(@look())
+  stars[number - 1]
+}
+
+const helped_praise = "You balanced it with a tip! Press Enter for the next puzzle."
+
+test "a full star outlasts U and a helped win" {
+  var player = wings()
+  expect player.press("1a4b8t2c8dt").contains("You balanced it!") and player.star() == '★'
+  screen = player.press("u")
+  expect tray(screen) == "▌···▐8▌▐" and not screen.contains(banner_top) and player.star() == '★'
+  expect player.hear("tt8d") == helped_praise and player.star() == '★'
+}
+
+test "a puzzle stays helped through R and a visit to another level, and the next one is fresh" {
+  var player = wings()
+  expect player.hear("ttr+-1a4b2c8d") == helped_praise and player.star() == '✦'
+  for keys in ["u8d", "ru", "r1a4b2c8d", "\r-1a4b2c8d"] {
+    expect player.hear(keys) == helped_praise and player.star() == '✦'
+  }
+
+  _ = player.press("n")
+  expect player.star() == '✦'
+  expect player.hear(player.solution_keys()).contains("You balanced it!") and player.star() == '★'
+}
+
+test "nudges, H and U are free" {
+  var player = wings()
+  expect player.hear("th2atut1at4bt2ct8d").contains("You balanced it!") and player.star() == '★'
+}
+
+test "each level remembers its own help" {
+  var player = wings()
+  _ = player.press("tt+")
+  _ = player.press(player.solution_keys())
+  expect player.star() == '★'
+  expect player.hear("utt-1a4b2c8d") == helped_praise and player.star() == '✦'
+}
+
+// N moves every level on to its next deal, so it changes what a child comes back to.
+fn Player.come_back_to_deal(edit self, deal: Deal) {
+  _ = @press("+".repeat(4))
+  while @app.game.puzzle != levels.make_puzzle(@app.level, deal) { _ = @press("n") }
+  _ = @press("-".repeat(4))
+  expect @app.game.puzzle == levels.make_puzzle(@app.level, deal)
+}
+
+// In levels 2 and 4, these two deals were made from different solutions.
+test "a puzzle stays helped if another deal brings back the same mobile and tray" {
+  (level, deal, twin) = each((0, 0, 9), (1, 0, 28), (3, 12, 34))
+  var player = Player(level, deal)
+  before = player.look()
+  _ = player.press("tt")
+  player.come_back_to_deal(twin)
+  expect player.look() == before
+  expect player.hear(player.solution_keys()) == helped_praise and player.star() == '✦'
+}
+
+test "coming back to a different puzzle clears the help for good" {
+  var player = wings()
+  _ = player.press("tt")
+  player.come_back_to_deal(25)
+  if each(true, false) { player.come_back_to_deal(24) }
+  expect player.hear(player.solution_keys()).contains("You balanced it!") and player.star() == '★'
+}
+
+test "having every star takes twelve full ones, and an unhelped win" {
+  var player = Player(0)
+  _ = player.press("tt3a1b")
+  for _ in 1..level_count {
+    _ = player.press("\r")
+    expect player.hear(player.solution_keys()).starts_with("You balanced it!")
+  }
+
+  _ = player.press("-".repeat(11) + "n")
+  expect player.hear(player.solution_keys()).starts_with("You have every star!")
+  expect player.hear("rttu") == helped_praise and player.look().count("★") == level_count
 }
 
 fn help_row(screen: Str) -> Text {
@@ -772,28 +853,28 @@ fn weights_in(text: Str) -> List<Weight> {
 
 // Returns the level's number and the stars. The ceiling has to have the ┯ in this column, the
 // level's whole title and then every star, and nothing else.
-fn read_ceiling(ceiling: Str, string_column: Int) -> (Int, [Bool; level_count]) {
+fn read_ceiling(ceiling: Str, string_column: Int) -> (Int, [Char; level_count]) {
   expect ceiling.count("┯") == 1 and ceiling.char_list().find('┯') == string_column
 
   labels = ceiling.replace("┯", "━").split_text("━").filter(label => not label.is_empty()).join("━")
   number = labels.cut('.').0.trim().to_int() else panic("the level has no number")
   rest = labels.strip_prefix(" {number}. {levels.title(number - 1)} ") else panic("no title")
   signs = rest.trim_prefix("━").words().list()
-  expect signs.size == level_count and signs.all(sign => sign == "★" or sign == "☆")
+  expect signs.size == level_count and signs.all(sign => sign == "★" or sign == "✦" or sign == "☆")
 
-  var stars = [false; level_count]
-  for level, sign in signs { stars[level] = sign == "★" }
+  var stars = ['☆'; level_count]
+  for level, sign in signs { stars[level] = sign.char_list()[0] }
   (number, stars)
 }
 
-fn read_top(screen: Str) -> (Int, [Bool; level_count]) {
+fn read_top(screen: Str) -> (Int, [Char; level_count]) {
   lines = screen.lines()
   read_ceiling(lines[0], lines[1].char_list().find('│') else panic("there's no top string"))
 }
 
-fn only_star(level: Level) -> [Bool; level_count] {
-  var stars = [false; level_count]
-  stars[level] = true
+fn only_star(level: Level) -> [Char; level_count] {
+  var stars = ['☆'; level_count]
+  stars[level] = '★'
   stars
 }
 
@@ -850,7 +931,7 @@ fn Player.read_screen(edit self) -> Model {
 }
 
 // Random keys hardly ever win, so `solve` does.
-type Move = hang(Slot, Slot) | solve | tip | undo | key(u8)
+type Move = hang(Slot, Slot) | solve | tip | told_move | undo | key(u8)
 
 // These are on both sides of the sizes at which the puzzles stop fitting.
 const windows: [(Int, Int); 8] = [
@@ -876,6 +957,7 @@ fn Player.keys_for(self, move: Move) -> List<Text> {
     :hang(slot, hook) => ["{weights[slot % weights.size]}", "{Char(u8(Int('a') + hook))}"]
     :solve => "r{@solution_keys().lower_ascii()}".char_list().map(char => "{char}")
     :tip => ["t"]
+    :told_move => ["t", "t"]
     :undo => ["u"]
     :key(choice) => [model_keys[choice % model_keys.size]]
   }
@@ -910,13 +992,16 @@ fn Player.press_with(edit self, edit model: Model, key: Str, window: (Int, Int) 
   _ = @press(key)
   @session.resize((80, 24))
   if model.press(usual_spelling(key), before, sees_puzzle) {
-    model.start(@mobile().hung.size, @app.game.puzzle.weights())
+    model.start(@mobile(), @app.game.puzzle.weights())
   } else {
     expect @mobile().whole == before.whole
   }
 
   expect @read_screen() == model.on_screen()
   if @app.notice is none { expect tip_on(@look()) == model.memory.tip }
+  if @app.notice is none and model.is_won {
+    expect @look().contains("with a tip!") == model.memory.helped.has(model.level)
+  }
 }
 
 fn tip_on(screen: Str) -> Text? {
@@ -930,7 +1015,7 @@ fn tip_on(screen: Str) -> Text? {
 
 fn Player.start_model(edit self) -> Model {
   var model = Model { level: @app.level + 1 }
-  model.start(@mobile().hung.size, @app.game.puzzle.weights())
+  model.start(@mobile(), @app.game.puzzle.weights())
   model
 }
 
