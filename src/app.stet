@@ -47,6 +47,37 @@ pub type App {
   claim @tilts_at_move.size == rods_of(@game.puzzle.whole).size
   // There's always a rod for the help to be about.
   claim @selected_rod < rods_of(@game.puzzle.whole).size
+  // A told move is never free, and help counts only against the puzzle that had it.
+  claim if @advice is some(:move(_)) { @helped[@level] is not none }
+  claim if @helped[@level] is some(puzzle) { puzzle.looks_like(@game.puzzle) }
+  // No star is ever lost or made smaller.
+  claim every method {
+    every level, star in @stars { star.rank >= (old @stars)[level].rank }
+  }
+  // A star grows only by a win at its own level, and a helped puzzle never earns a full one.
+  claim every method {
+    every level, star in @stars {
+      if star != (old @stars)[level] {
+        level == @level and @game.is_won() and (star is :small or @helped[level] is none)
+      }
+    }
+  }
+  // A level's help is forgotten only when a different puzzle of that level is dealt.
+  claim every method {
+    every level, helped in old @helped {
+      if helped is some(puzzle) and @helped[level] is none {
+        level == @level and not puzzle.looks_like(@game.puzzle)
+      }
+    }
+  }
+  // Only a told move, which follows a nudge, counts as help.
+  claim every method {
+    every level, helped in @helped {
+      if helped is not none and (old @helped)[level] is none {
+        level == @level and old @advice is not none and @advice is some(:move(_))
+      }
+    }
+  }
 
 pub fn App.new(level: Level, deal: Deal) -> App {
   game = Game.new(levels.make_puzzle(level, deal))
@@ -121,15 +152,10 @@ pub fn App.use_hook(edit self, hook: Size) {
   // It selects the rod that the hook hangs from.
   claim rods_of(@game.puzzle.whole)[@selected_rod].arms.any(arm => arm.load == :hook(hook))
 
-  // A move that wins earns this level's star. Nothing else about the stars changes.
+  // A move that wins earns this level's star.
   claim if @game.hung != old @game.hung and @game.is_won() {
     @stars[@level]
       == if @is_helped() and (old @stars)[@level] is not :full { :small } else { :full }
-  }
-
-  claim every level, star in @stars {
-    star == (old @stars)[level]
-      or (star.rank > (old @stars)[level].rank and level == @level and @game.is_won())
   }
 
   @selected_rod =
@@ -152,6 +178,12 @@ pub fn App.take_all_down(edit self) {
 
 // Takes back the last change to the hung weights.
 pub fn App.undo(edit self) {
+  claim if old @game.previous is some(previous) {
+    @game == previous.value and @picked is none and @selected_rod == old @selected_rod
+  } else {
+    self == App { ..old self, notice: :nothing_to_undo }
+  }
+
   match @game.previous {
     some(previous) => @make_move(previous.value)
     none => @notice = :nothing_to_undo

@@ -17,6 +17,14 @@ pub type Game {
     some(previous) => previous.puzzle == @puzzle and previous.hung != @hung
     none => every entry in @hung { entry is none }
   }
+  // A change to the hung weights is one step, and nothing else is a step.
+  claim every method {
+    if @hung == old @hung {
+      self == old self
+    } else {
+      @previous is some(previous) and previous.value == old self
+    }
+  }
 
 pub fn Game.new(take puzzle: Puzzle) -> Game {
   claim result.puzzle == puzzle and every entry in result.hung { entry is none }
