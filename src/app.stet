@@ -4,8 +4,9 @@ import ./levels { Deal, Level, deal_count, level_count }
 import ./mobile { Rod, Weight, rods_of, turning }
 import ./party { party_frames }
 import ./puzzle { Puzzle }
+import ./solver
 import ./swing { Tilt, is_true_tilt, swing_frames }
-import ./tips { Tip, next_tip }
+import ./tips { Tip, can_win_in, filled, next_tip }
 
 // A reply to the last key, which is shown until the next one.
 pub type Notice =
@@ -47,6 +48,8 @@ pub type App {
   claim @tilts_at_move.size == rods_of(@game.puzzle.whole).size
   // There's always a rod for the help to be about.
   claim @selected_rod < rods_of(@game.puzzle.whole).size
+  // A tip is always the one for the weights that are hanging now.
+  claim if @advice is some(:nudge(tip) | :move(tip)) { next_tip(@game) == tip }
   // A told move is never free, and help counts only against the puzzle that had it.
   claim if @advice is some(:move(_)) { @helped[@level] is not none }
   claim if @helped[@level] is some(puzzle) { puzzle.looks_like(@game.puzzle) }
@@ -192,6 +195,13 @@ pub fn App.undo(edit self) {
 
 // Gives a nudge, or tells the move if there's been a nudge already. A won game has no tip.
 pub fn App.ask_for_tip(edit self) {
+  claim @game == old @game
+  claim if solver.wins(@game.puzzle, @game.hung) {
+    self == old self
+  } else {
+    @advice is not none and @picked is none
+  }
+
   tip = next_tip(@game) else return
   @picked = none
   @selected_rod = tip.rod(@game.puzzle.whole)
@@ -237,5 +247,32 @@ pub fn can_be_won(take app: App) -> Bool {
     app.use_hook(hook)
   }
 
+  app.game.is_won()
+}
+
+// This is here for its claim too. From any position, a child who does just what the tips say wins,
+// in at most two moves for each weight.
+pub fn tips_lead_to_a_win(take app: App) -> Bool {
+  claim result
+
+  puzzle = copy app.game.puzzle
+  most_moves = 2 * puzzle.solution.count(entry => entry is not none)
+  proof tips.two_moves_each_is_enough(app.game)
+  prove most_moves == 2 * filled(puzzle.solution)
+  for done in 0..most_moves {
+    invariant app.game.puzzle == puzzle
+    invariant can_win_in(puzzle, app.game.hung, most_moves - done)
+
+    app.ask_for_tip()
+    app.ask_for_tip()
+    some(:move(tip)) = app.advice else return app.game.is_won()
+    spec hung = tips.after(tip, app.game.hung)
+    prove can_win_in(puzzle, hung, most_moves - done - 1)
+    if tip.action is :hang { app.pick(tip.weight) }
+    app.use_hook(tip.hook)
+    prove app.game.hung == hung
+  }
+
+  proof tips.no_moves_means_won(puzzle, app.game.hung)
   app.game.is_won()
 }

@@ -1,6 +1,7 @@
 // A puzzle in play: what hangs where, how it got there, and whether that wins.
 import ./mobile { Weight, hooks_of, nothing_turns, weight_beneath }
 import ./puzzle { Puzzle }
+import ./solver
 
 // The tray isn't stored. It's whatever isn't on a hook, so a weight can't be lost.
 pub type Game {
@@ -96,6 +97,8 @@ pub fn Game.is_won(self) -> Bool {
   claim result
     == (nothing_turns(@puzzle.whole, @hung)
       and every weight: Weight { @on_hooks(weight) == @puzzle.stock(weight) })
+
+  claim result == solver.wins(@puzzle, @hung)  // The tips go by the same rule.
 
   // So there's always a way to win.
   claim if @hung == @puzzle.solution { result }

@@ -11,7 +11,7 @@ proof fn copies_add_up(entries: List<Weight?>) {
 }
 
 // If an arrangement has no more of anything else than another does, it has as many of this entry.
-proof fn makes_up_the_rest(one: List<Weight?>, another: List<Weight?>, entry: Weight?) {
+pub proof fn makes_up_the_rest(one: List<Weight?>, another: List<Weight?>, entry: Weight?) {
   require one.size == another.size
   require every other: Weight? {
     other == entry or copies(one, other) <= copies(another, other)
