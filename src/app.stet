@@ -6,7 +6,7 @@ import ./party { party_frames }
 import ./puzzle { Puzzle }
 import ./solver
 import ./swing { Tilt, is_true_tilt, swing_frames }
-import ./tips { Tip, can_win_in, filled, next_tip }
+import ./tips { Tip, can_win_in, next_tip }
 
 // A reply to the last key, which is shown until the next one.
 pub type Notice =
@@ -258,7 +258,6 @@ pub fn tips_lead_to_a_win(take app: App) -> Bool {
   puzzle = copy app.game.puzzle
   most_moves = 2 * puzzle.solution.count(entry => entry is not none)
   proof tips.two_moves_each_is_enough(app.game)
-  prove most_moves == 2 * filled(puzzle.solution)
   for done in 0..most_moves {
     invariant app.game.puzzle == puzzle
     invariant can_win_in(puzzle, app.game.hung, most_moves - done)
@@ -267,7 +266,6 @@ pub fn tips_lead_to_a_win(take app: App) -> Bool {
     app.ask_for_tip()
     some(:move(tip)) = app.advice else return app.game.is_won()
     spec hung = tips.after(tip, app.game.hung)
-    prove can_win_in(puzzle, hung, most_moves - done - 1)
     if tip.action is :hang { app.pick(tip.weight) }
     app.use_hook(tip.hook)
     prove app.game.hung == hung

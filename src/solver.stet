@@ -43,7 +43,6 @@ fn wins_starting(puzzle: Puzzle, start: [Weight?]) -> List<List<Weight?>> {
 
   // No weight is 0, so that leaves the next hook empty.
   for number in 0..10 {
-    invariant every win in found { wins(puzzle, win) }
     invariant every other: List<Weight?> {
       if wins(puzzle, other) and start.is_prefix_of(other) and (other[start.size] else 0) < number {
         found.has(other)

@@ -60,8 +60,8 @@ fn aim(game: Game) -> List<Weight?> {
     if wins(game.puzzle, other) { in_place(game.hung, other) <= in_place(game.hung, result) }
   }
 
-  solver.all_wins(game.puzzle)
-      .min_by(win => (-kept(game.hung, win), win.map(entry => Int(entry else 0))))
+  ways = solver.all_wins(game.puzzle)
+  ways.min_by(win => (-kept(game.hung, win), win.map(entry => Int(entry else 0))))
     else panic("a puzzle's own solution wins")
 }
 

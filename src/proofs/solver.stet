@@ -17,7 +17,7 @@ pub proof fn makes_up_the_rest(one: List<Weight?>, another: List<Weight?>, entry
     other == entry or copies(one, other) <= copies(another, other)
   }
 
-  claim copies(one, entry) >= copies(another, entry) by { cases Int(entry else 0) }
+  claim copies(one, entry) >= copies(another, entry)
 
   copies_add_up(one)
   copies_add_up(another)
@@ -38,11 +38,6 @@ proof fn next_is_left_over(puzzle: Puzzle, win: List<Weight?>, start: List<Weigh
   claim copies(start, win[start.size]) < copies(puzzle.solution, win[start.size])
 
   leaves_spare_hooks(puzzle, win)
-  match win[start.size] {
-    some(weight) => { prove copies(win, weight) == puzzle.stock(weight) }
-    none => { prove copies(win, none) == copies(puzzle.solution, none) }
-  }
-
-  prove win[..start.size] == start
+  if win[start.size] is some(weight) { prove copies(win, weight) == puzzle.stock(weight) }
   prove copies(win[..start.size], win[start.size]) < copies(win, win[start.size])
 }

@@ -29,6 +29,7 @@ proof fn aim_is_nearest(
   claim if keeps_all(hung, other) { keeps_all(hung, target) }
   claim if hung == other { hung == target }
 
+  // Both have as many weights as the tray.
   solver.leaves_spare_hooks(puzzle, target)
   solver.leaves_spare_hooks(puzzle, other)
   in_place_bounds(hung, target)
@@ -69,7 +70,5 @@ pub proof fn no_moves_means_won(puzzle: Puzzle, hung: List<Weight?>) {
 
   prove every win: List<Weight?> {
     if wins(puzzle, win) and moves_between(hung, win) <= 0 { hung == win }
-  } by {
-    in_place_bounds(hung, win)
   }
 }
