@@ -116,6 +116,25 @@ def play_level(terminal, number, key):
     return mobile
 
 
+def follow_tips(terminal):
+    """Wins the last level from a bare mobile, by doing what the tips say."""
+    for _ in range(7):
+        terminal.press("t", has("So far so good"))
+        told = re.compile(r"Hang the (\d) on ([A-G])\.")
+        lines = terminal.press("t", lambda lines: told.search(lines[-5]))
+        terminal.press("".join(told.search(lines[-5]).groups()), lambda lines: True)
+    terminal.press("", has("You balanced it with a tip!"))
+
+
+def seconds_for_tip(terminal):
+    """Times T on a bare mobile, and then clears the tip away."""
+    start = time.monotonic()
+    lines = terminal.press("t", has("So far so good"))
+    seconds = time.monotonic() - start
+    terminal.press(re.search(r"\d", lines[-3])[0] + "au", has("Hang all the weights"))
+    return seconds
+
+
 terminal = Terminal()
 try:
     for number in range(1, 13):
@@ -128,6 +147,15 @@ try:
 
     lines = terminal.press("", is_at_rest)
     assert read_load(lines, lines[1].index("│"), 1) == mobile and has("every star")(lines)
+
+    terminal.press("r", has("Hang all the weights"))
+    follow_tips(terminal)
+
+    # The last level has the most arrangements to try. A busy machine can hold up any one key, so
+    # each puzzle gets five tries.
+    for _ in range(50):
+        terminal.press("nq", has("Press Q again"))  # The reply shows that the deal is done.
+        assert any(seconds_for_tip(terminal) < 0.1 for _ in range(5)), "a tip is too slow"
 
     # The last level's puzzles take the longest to make, so deal every one of them.
     terminal.press("n" * 50 + "q", has("Press Q again"))
