@@ -27,7 +27,10 @@ times distance. There are twelve levels, from one rod to five.
                                                     ▗▄▄▄▖
                              ▌   ·      ·      ·    ▐ 4 ▌ ▐
                              ▀▀▀▀▀▀▀▀▀▀▀▀▀▀▀▀▀▀▀▀▀▀▀▀▀▀▀▀▀▀
-                  H help  Tab rod  R restart  N new  + - level  Q quit
+          H help  T tip  U undo  Tab rod  R restart  N new  + - level  Q quit
+
+A child who is stuck can press T for a nudge, and again to be told the move. U steps back. Winning a
+puzzle in which a move was told earns a small star, ✦, and any other win earns ★.
 
 ## Running it
 
@@ -68,8 +71,18 @@ Each proof covers the calls that return. That the program never panics or hangs 
   any position, taking everything down and then picking and hanging its solution one weight at a
   time wins. Which key does which of those is only tested.
 - **Winning.** A puzzle is won exactly when all its weights are hung and every rod balances, in any
-  arrangement. A move that wins earns its level's star, and using a hook changes the stars in no
-  other way. Showing a win, and keeping the stars from one puzzle to the next, are only tested.
+  arrangement. Showing a win is only tested.
+- **Stars.** Hanging the weight that wins earns ★, or ✦ if the puzzle is helped. A star is never lost
+  or made smaller, grows only by a win at its level, and never becomes ★ in a helped puzzle. A told
+  move makes a puzzle helped, nothing else does, and only a different puzzle of that level clears
+  it. Telling whether two puzzles differ, and drawing the stars, are only tested.
+- **Tips.** From any position, doing just what the tips say wins, in at most two moves for each
+  weight. A tip aims at a win that keeps the most hung weights, of all the wins that there are. It's
+  to hang a weight exactly when the puzzle can still be won without moving any. How ties are broken,
+  which hook comes first, and the words, such as "So far so good", are only tested.
+- **Stepping back.** Each change to the hung weights is one step, and a move that changes nothing
+  isn't one. Undoing restores the weights from before the last step, and the steps lead back to the
+  bare mobile. That a new puzzle has no steps is only tested.
 - **No weight is lost or doubled.** No more weights of a number are ever hung than the tray started
   with. Using a hook changes no other hook, and the mobile's weight is just the total of those that
   are hung. That the tray shows all the rest is only tested.
@@ -77,8 +90,9 @@ Each proof covers the calls that return. That the program never panics or hangs 
   rightly. There's always a selected rod, and using a hook selects the one that it hangs from.
   Writing the help out is only tested.
 - **Keys that must do nothing.** Enter before a win, and any key but + and - while the puzzle can't
-  be seen, leave the level, the puzzle, the hung and picked weights, the selected rod, the help and
-  the stars as they are. Telling whether the puzzle can be seen is only tested.
+  be seen, leave the level, the puzzle, the hung and picked weights, the steps, the selected rod,
+  the help, the tip, which puzzles are helped and the stars as they are. Telling whether the puzzle
+  can be seen is only tested.
 - **Room on the ceiling.** In 72 columns or more, the places for the stars and for a level's name of
   up to 18 columns are inside the window, and clear of each other and of the top string. That the
   names are that short, and drawing it all, are only tested.
@@ -104,7 +118,11 @@ versions of the rules that share no logic with the program.
 - The message in a small window, at every size up to 30 by 12, and keys that come in one burst or
   just after a resize.
 - That the help's sums, verdict and colors are those of the rod that has the brackets.
-- The keys, the tray, the stars and the win, which are compared with a plain version of the game
-  after each key. That includes the keys that should do nothing, windows that are too small, and the
-  common ways that terminals send Backspace, Enter and the arrows. Quitting and the confetti have
-  tests of their own.
+- Each tip's move, rod and words. They're followed to a win in all 600 deals, from every position in
+  levels 2 and 4, and from random positions.
+- That T answers within a tenth of a second. test/play.py times it in each puzzle of the last level,
+  and allows five tries.
+- The keys, the tray, the tip, the steps, the stars and the win, which are compared with a plain
+  version of the game after each key. That includes the keys that should do nothing, windows that
+  are too small, and the common ways that terminals send Backspace, Enter and the arrows. Quitting
+  and the confetti have tests of their own.
