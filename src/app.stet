@@ -158,7 +158,7 @@ pub fn App.use_hook(edit self, hook: Size) {
   // A move that wins earns this level's star.
   claim if @game.hung != old @game.hung and @game.is_won() {
     @stars[@level]
-      == if @is_helped() and (old @stars)[@level] is not :full { :small } else { :full }
+      == if @helped[@level] is none or (old @stars)[@level] is :full { :full } else { :small }
   }
 
   @selected_rod =

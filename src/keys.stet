@@ -32,6 +32,9 @@ pub fn press(edit app: App, key: Key, mods: Mods, sees_puzzle: Bool) -> Outcome 
   // Enter goes on only after a win.
   claim if key is :enter and not (old app).game.is_won() { is_as_it_was(app, old app) }
 
+  // No key costs a child a star.
+  claim every level, star in app.stars { star.rank >= (old app).stars[level].rank }
+
   previous_notice = app.notice.take()
   match key {
     // Q is right beside 1, 2 and A, and a slip shouldn't cost a child their stars.
