@@ -1,5 +1,13 @@
 # Notes
 
+## Open question
+**Where should a "weighs" label go when its place is taken?** The ticket puts it just above the ●, to
+the right of the string. When a rod's left side dips, its right arm often lifts a mark into that
+place. A neighbor's weight or string can be there too, and the window's edge can cut "weighs 12" to
+"weighs 1". Rules 7 and 13 come first, so in just those cases the label moves, as "Labels" says
+below. It can change sides in mid-swing. Would you rather it stayed on the left whenever that side
+dips? It would move less often, but would leave the ticket's place even when that's free.
+
 ## Rules that must always hold
 1. A rod dips toward the side with more weight times distance, counting everything beneath it.
 2. A rod looks level only when it truly balances, and one that balances comes to rest level.
@@ -13,6 +21,8 @@
 10. From any position, doing just what the tips tell me wins, in at most two moves for each weight.
 11. A nudge says "So far so good" exactly when I can still win without moving anything that's hung.
 12. No star is ever lost or made smaller during a run, and a helped puzzle never earns ★.
+13. A label always gives the true total of everything that hangs from its string.
+14. Turning the help on or off moves no rod, hook or weight.
 
 ## Other rules
 - Hanging a weight on a full hook sends the one that was there back to the tray.
@@ -46,6 +56,17 @@
   and after one Q says "Press Q again to quit". In a tiny window its lines wrap, and "Make the window
   bigger" comes first, and then "Press Q again to quit".
 - Any other key cancels a first Q, in a window of any size, unless it's pressed with Ctrl.
+
+### Labels
+- While the help is on, each rod that hangs from another has a label, such as "weighs 5", unless no
+  weight is beneath it. A picked weight doesn't count. The top rod never has one.
+- A label is in the row just above its rod's ●, to the right of the string, with one blank between.
+  It travels with the rod, changes as soon as the hung weights do, and stays through the celebration.
+- It may lie over confetti, or the dots of a tilted rod. It never covers a mark, a hook, a weight, a
+  string or another label, runs off the window, or touches a mark, which would read as another digit.
+- If its place won't do, it goes to the left of the string, and then tries the next two rows up, right
+  before left. It doesn't go on the left where it would seem to belong to another string. Failing all
+  those, it's on the right in two rows, with "weighs" above the number.
 
 ### Tips
 - T gives a nudge, another T tells the move, and further Ts repeat it, whatever other keys come
