@@ -12,6 +12,8 @@ const slowest_fall_frames = 50
 // There is no ★ or ✦ here, since those stand for a level that was won.
 const confetti = ["*", "•", "▪", "◆", "+", "o", "~"]
 
+pub fn is_confetti(char: Char) -> Bool { confetti.any(piece => piece == "{char}") }
+
 fn rainbow(step: Int) -> Style {
   Style { color: palette.weight_color(Weight(1 + step.floor_mod(9))), bold: true }
 }

@@ -24,10 +24,15 @@ spec fn has_own_slope(rod: Rod, line: Line, rods: [Rod], tilts: [Tilt], first: I
   }
 }
 
-pub fn Picture.draw(self, edit frame: Frame, whole: Load) {
-  var rods_drawn = 0
+// Where a rod's ● is.
+pub data Pivot { column: Int, row: Int }
+
+// Returns where each rod was drawn, in the order of `Load.rods`.
+pub fn Picture.draw(self, edit frame: Frame, whole: Load) -> List<Pivot> {
+  var pivots = List<Pivot>()
   draw_string(edit frame, @layout.column, 0, @layout.row)
-  @draw_load(edit frame, whole, @layout.column, @layout.row, edit rods_drawn)
+  @draw_load(edit frame, whole, @layout.column, @layout.row, edit pivots)
+  pivots
 }
 
 fn Picture.draw_load(
@@ -36,22 +41,22 @@ fn Picture.draw_load(
   load: Load,
   column: Int,
   row: Int,
-  edit rods_drawn: Int,
+  edit pivots: List<Pivot>,
 ) {
-  claim rods_drawn == old rods_drawn + rods_of(load).size
+  claim pivots.size == old pivots.size + rods_of(load).size
   claim before Picture.draw_rod(_, _, drawn, line, _) {
-    has_own_slope(drawn, line, rods_of(load), @tilts, old rods_drawn)
+    has_own_slope(drawn, line, rods_of(load), @tilts, old pivots.size)
   }
 
   match load {
     :hook(hook) => @draw_hook(edit frame, hook, column, row)
     :rod(rod) => {
-      line = @layout.line(rod, column, row, @tilts[rods_drawn])
-      @draw_rod(edit frame, rod, line, @selected_rod == rods_drawn)
-      rods_drawn += 1
+      line = @layout.line(rod, column, row, @tilts[pivots.size])
+      @draw_rod(edit frame, rod, line, @selected_rod == pivots.size)
+      pivots.push(Pivot { column, row })
       for done, arm in rod.arms {
-        invariant rods_drawn
-          == old rods_drawn + 1 + rod.arms[..done].flat_map(past => rods_of(past.load)).size
+        invariant pivots.size
+          == old pivots.size + 1 + rod.arms[..done].flat_map(past => rods_of(past.load)).size
 
         // This arm's rods come next in the list, so their tilts do too.
         prove rods_of(load)
@@ -60,14 +65,14 @@ fn Picture.draw_load(
             + rods_of(arm.load)
             + rod.arms[done + 1..].flat_map(past => rods_of(past.load))
         prove every at in 0..rods_of(arm.load).size {
-          rods_of(load)[rods_drawn - old rods_drawn + at] == rods_of(arm.load)[at]
+          rods_of(load)[pivots.size - old pivots.size + at] == rods_of(arm.load)[at]
         }
 
         offset = arm.mark * @layout.mark_width
         top = line.row_at(offset)
         bottom = top + if arm.load is :hook(_) { @layout.hook_drop } else { @layout.rod_drop }
         draw_string(edit frame, column + offset, top + 1, bottom)
-        @draw_load(edit frame, arm.load, column + offset, bottom, edit rods_drawn)
+        @draw_load(edit frame, arm.load, column + offset, bottom, edit pivots)
       }
     }
   }

@@ -5,7 +5,7 @@ import ./samples { branching }
 fn drawn(whole: Load, hung: [Weight?], tilts: [Tilt], size: (Int, Int)) -> Frame {
   fitted = Layout.of(whole, size.0, size.1) else panic("it doesn't fit")
   var frame = Frame.new(size)
-  Picture { layout: fitted, hung, tilts }.draw(edit frame, whole)
+  _ = Picture { layout: fitted, hung, tilts }.draw(edit frame, whole)
   frame
 }
 

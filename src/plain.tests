@@ -9,6 +9,17 @@ fn weights_on(load: Load, hung: [Weight?]) -> List<Int> {
   }
 }
 
+// Returns the number that the help owes each rod, if any. The top rod comes first.
+pub fn labels_due(rods: [Rod], hung: [Weight?]) -> List<Int?> {
+  var due: List<Int?> = [none]
+  for rod in rods[1..] {
+    weights = weights_on(:rod(rod), hung)
+    due.push(if weights.is_empty() { none } else { weights.sum() })
+  }
+
+  due
+}
+
 // Returns the side with more weight times distance, counting everything that hangs beneath it.
 pub fn heavier_side(rod: Rod, hung: [Weight?]) -> Side? {
   var left = 0, right = 0

@@ -7,7 +7,16 @@ import ./mobile { Arm, Load, Rod, Side, Weight }
 
 // `dip` is the side that's down, or none if the rod looks level. `colors` has the color of its
 // bar on the left, and on the right.
-pub data SeenRod { rod: Rod, dip: Side?, is_selected: Bool, colors: (Color, Color) }
+pub data SeenRod {
+  rod: Rod,
+  dip: Side?,
+  is_selected: Bool,
+  colors: (Color, Color),
+  label: SeenLabel?,
+}
+
+// `place` is how many columns right of the rod's ● the w is, and how many rows above it.
+pub data SeenLabel { total: Int, place: (Int, Int) }
 
 // Each of `rods` comes just before those that hang beneath it.
 pub data SeenMobile { whole: Load, hung: List<Weight?>, rods: List<SeenRod> }
@@ -16,7 +25,9 @@ pub data SeenMobile { whole: Load, hung: List<Weight?>, rods: List<SeenRod> }
 pub fn read_mobile(frame: Frame, first_row: Size, end_row: Size) -> SeenMobile {
   var reader = Reader { cells: frame.runs()[first_row..end_row].map(runs => cells_of(runs)) }
   column = reader.cells[0].find_where(cell => cell.char == '│') else panic("there's no string")
+  reader.find_labels()
   (whole, rods) = reader.read_load(column, 0)
+  expect reader.labels.size == rods.count(seen => seen.label is not none)
   SeenMobile { whole, hung: reader.hung, rods }
 }
 
@@ -26,11 +37,55 @@ fn cells_of(runs: [tui.Run]) -> List<Cell> {
   runs.flat_map(run => run.text.char_list().map(char => Cell { char, style: run.style }))
 }
 
-type Reader { cells: List<List<Cell>>, hung: List<Weight?> = [], mark_width: Int? = none }
+// A label that begins at `column` and `row`, and is beside the string in `string_column`.
+data Label { total: Int, column: Int, row: Int, string_column: Int }
+
+type Reader {
+  cells: List<List<Cell>>,
+  labels: List<Label> = [],
+  hung: List<Weight?> = [],
+  mark_width: Int? = none,
+}
 
 fn Reader.at(self, column: Int, row: Int) -> Char {
   line = @cells.get(row) else return ' '
   line.get(column)?.char else ' '
+}
+
+// This takes the place of a label that's been read, so that its number can't pass for a mark.
+const behind_label = '░'
+
+fn Reader.find_labels(edit self) {
+  for row in 0..@cells.size {
+    while @cells[row].find_where(cell => cell.char == 'w') is some(column) {
+      @labels.push(@read_label(column, row))
+    }
+  }
+}
+
+fn Reader.read_label(edit self, column: Int, row: Int) -> Label {
+  for offset, char in "weighs ".char_list() { expect @at(column + offset, row) == char }
+  var end = column + 7, total = 0
+  while @at(end, row).to_digit(10) is some(digit) { (total, end) = (10 * total + digit, end + 1) }
+  expect @at(column - 2, row) == '│' and @at(column - 1, row) == ' '
+
+  for edit cell in @cells[row][column - 1..end] { cell.char = behind_label }
+  Label { total, column, row, string_column: column - 2 }
+}
+
+// Returns the label that's beside the string of the rod whose ● is here.
+fn Reader.label_of(self, column: Int, row: Int) -> SeenLabel? {
+  var above = row - 1
+  while @at(column, above) == '│' {
+    if @labels.first_where(label => label.string_column == column and label.row == above)
+        is some(label) {
+      return SeenLabel { total: label.total, place: (label.column - column, row - above) }
+    }
+
+    above -= 1
+  }
+
+  none
 }
 
 // Follows the string that starts here.
@@ -73,6 +128,7 @@ fn Reader.read_rod(edit self, column: Int, row: Int) -> (Load, List<SeenRod>) {
     dip: dip_of(left, row, right),
     is_selected: @at(column - 1, row) == '[' and @at(column + 1, row) == ']',
     colors: (left.color(), right.color()),
+    label: @label_of(column, row),
   }
 
   (:rod(seen.rod), [seen] + beneath)
@@ -107,9 +163,12 @@ fn Reader.read_half(self, string_column: Int, string_row: Int, step: Int) -> Hal
       row = mark_row
       half.marks.push(Place { mark: step * number, column, row })
       half.strokes.append(replace(edit since_mark, []))
-    } else {
-      row = near.first_where(other => is_bar(@at(column, other))) else return half
+    } else if near.first_where(other => is_bar(@at(column, other))) is some(bar_row) {
+      row = bar_row
       since_mark.push(Stroke { cell: @cells[row][column], row })
+    } else {
+      // The bar may pass behind a label.
+      row = near.first_where(other => @at(column, other) == behind_label) else return half
     }
   }
 }

@@ -5,6 +5,7 @@ import extra/tui { Frame, Run, Style }
 import ./app { App }
 import ./help
 import ./keys
+import ./labels
 import ./layout { Layout }
 import ./levels
 import ./palette
@@ -61,7 +62,11 @@ fn draw(edit frame: Frame, app: App) {
     colors_sides: app.shows_help,
   }
 
-  mobile.draw(edit air, whole)
+  pivots = mobile.draw(edit air, whole)
+  if app.shows_help {
+    labels.draw(edit air, pivots, labels.totals(whole, app.game.hung))
+  }
+
   frame.put_frame(0, 1, air)
 
   draw_ceiling(edit frame, app, fitted.column)

@@ -2,7 +2,7 @@
 import ./levels { Deal, Level, level_count }
 import ./mobile { Side, Weight }
 import ./model { Model }
-import ./plain { heavier_side, multiplication }
+import ./plain { heavier_side, labels_due, multiplication }
 import ./reading { SeenMobile, read_mobile }
 
 type Player { app: App, session: ui.Session }
@@ -745,6 +745,88 @@ test "in every puzzle, the letters reach every hook and the sums fit the narrowe
     player.app.move_selection(1)
     expect tui.row_width(sums(player.app)) <= least_columns
   }
+}
+
+// Returns the number on each rod's label, and expects each w to be where the ticket has it: one row
+// above the ●, and two columns to its right.
+fn Player.labels(edit self) -> List<Int?> {
+  rods = @mobile().rods
+  expect rods.all(seen => seen.label is none or seen.label?.place == (2, 1))
+  rods.map(seen => seen.label?.total)
+}
+
+// Returns the labels once the rods have settled after these keys.
+fn Player.labels_after(edit self, typed: Str) -> List<Int?> {
+  _ = @press(typed)
+  _ = @wait()
+  @labels()
+}
+
+test "the help labels a lower rod once a weight hangs from it" {
+  var player = wings()
+  expect player.labels_after("h") == [none, none, none]
+  expect player.labels_after("4b") == [none, 4, none]
+  expect player.labels_after("1a") == [none, 5, none]
+  expect player.look().contains("│ weighs 5")
+}
+
+test "the labels cost no star, and stay through the celebration" {
+  var player = wings()
+  expect player.labels_after("h1a4b8d") == [none, 5, 8]
+  expect player.press("2c").contains("You balanced it!") and player.star() == '★'
+  while player.app.is_animating() {
+    screen = player.look()
+    expect screen.count("│ weighs 5") == 1 and screen.count("│ weighs 10") == 1
+    player.app.next_frame()
+  }
+
+  expect player.labels() == [none, 5, 10]
+}
+
+// Returns the rows between the ceiling and the help, with nothing at their ends.
+fn air_rows(screen: Str) -> List<Text> {
+  lines = screen.lines()
+  lines[1..lines.size - 6].map(line => Text(line.trim_end()))
+}
+
+test "H shows and hides a label, and moves nothing" {
+  var player = wings()
+  expect player.labels_after("1a4b") == [none, none, none]
+  before = player.look()
+  labeled = player.press("h")
+  expect air_rows(labeled.replace("weighs 5", "        ")) == air_rows(before)
+  expect player.press("h") == before
+  for key in ["h", "\t", "t"] { expect player.labels_after(key) == [none, 5, none] }
+  expect player.labels_after("h") == [none, none, none]
+}
+
+test "a label follows a replaced weight, U and R, and doesn't count a picked weight" {
+  var player = wings()
+  expect player.labels_after("h1a4b8b") == [none, 9, none]
+  expect player.labels_after("u") == [none, 5, none]
+  expect player.labels_after("2") == [none, 5, none]
+  expect player.labels_after("r") == [none, none, none]
+  expect player.labels_after("u") == [none, 5, none]
+}
+
+// The top rod has D and a rod, which has C and the rod with A and B.
+test "a label counts the weights on the rods further down" {
+  var player = Player(7, 0)
+  expect player.solution_keys() == "3A1B4C8D"
+  expect player.labels_after("h4c") == [none, 4, none]
+  expect player.labels_after("3a1b") == [none, 8, 4]
+}
+
+test "a mobile with one rod has no label" {
+  var player = Player(0, each(0..levels.deal_count))
+  expect player.labels_after("h{player.app.game.puzzle.weights()[0]}a") == [none]
+}
+
+test "a label keeps its place beside the string in a larger window" {
+  var player = wings()
+  _ = player.press("h1a4b")
+  _ = player.resize((120, 40))
+  expect player.labels_after("") == [none, 5, none]
 }
 
 const banner_top = "█▀▀▄ ▄▀▀▄ █    ▄▀▀▄"
