@@ -15,28 +15,68 @@ pub fn totals(whole: Load, hung: [Weight?]) -> List<Int?> {
   })
 }
 
+// A place beside a rod's string, some rows above its ●. A stacked label has its number in a second
+// row, and is narrow enough for the tightest corner.
+type Place = right(Int) | left(Int) | stacked
+
+// The first is where a label belongs, and the rest are for when that's taken.
+const places: List<Place> = [
+  :right(1),
+  :left(1),
+  :right(2),
+  :left(2),
+  :right(3),
+  :left(3),
+  :stacked,
+]
+
 // One row of a label. Its text is ASCII, and includes the blank beside the string.
 data Strip { column: Int, row: Int, text: Text }
 
+fn Strip.end(self) -> Int { @column + @text.size }
+
+fn Place.strips(self, pivot: Pivot, total: Int) -> List<Strip> {
+  (column, row) = (pivot.column, pivot.row)
+  text = "weighs {total}"
+  match self {
+    :right(up) => [Strip { column: column + 1, row: row - up, text: " {text}" }]
+    :left(up) => [Strip { column: column - 1 - text.size, row: row - up, text: "{text} " }]
+    :stacked => [
+      Strip { column: column + 1, row: row - 2, text: " weighs" },
+      Strip { column: column + 1, row: row - 1, text: " {total}" },
+    ]
+  }
+}
+
 // `frame` has the mobile on it. Each of its rods has an entry in `pivots` and in `rod_totals`.
 pub fn draw(edit frame: Frame, pivots: [Pivot], rod_totals: [Int?]) {
-  space = Space.of(frame)
-  for at, pivot in pivots {
-    total = rod_totals[at] else continue
-    strip = Strip { column: pivot.column + 1, row: pivot.row - 1, text: " weighs {total}" }
-    if space.has_room(strip) {
-      frame.put(strip.column, strip.row, strip.text, palette.plain)
+  var space = Space.of(frame), waiting = copy rod_totals
+
+  // Every label tries one place before any tries the next, so none loses its own to one that moved.
+  for place in places {
+    for at, pivot in pivots {
+      total = waiting[at] else continue
+      strips = place.strips(pivot, total)
+      if not strips.all(strip => space.has_room(strip)) { continue }
+      if place is :left(_) and space.follows_string(strips[0]) { continue }
+
+      waiting[at] = none
+      for strip in strips {
+        space.fill(strip)
+        frame.put(strip.column, strip.row, strip.text, palette.plain)
+      }
     }
   }
 }
 
 // A label may cover only what's open, which includes confetti and the dots of a tilted rod.
-type Cell = open | writing | solid
+type Cell = open | writing | string | solid
 
 fn Cell.of(char: Char) -> Cell {
   match char {
     ' ' | '⠁'..='⣿' => :open
     '0'..='9' => :writing
+    '│' => :string
     else => if party.is_confetti(char) { :open } else { :solid }
   }
 }
@@ -56,11 +96,19 @@ fn Space.at(self, column: Int, row: Int) -> Cell? {
 }
 
 fn Space.has_room(self, strip: Strip) -> Bool {
-  end = strip.column + strip.text.size
-  for column in strip.column..end {
+  for column in strip.column..strip.end() {
     if @at(column, strip.row) != :open { return false }
   }
 
-  // A mark right after "weighs 1" would read as part of its number.
-  @at(end, strip.row) != :writing
+  // A mark or another label mustn't run into it. "weighs 1" and then a 2 would read as 12.
+  @at(strip.column - 1, strip.row) != :writing and @at(strip.end(), strip.row) != :writing
+}
+
+// Words just to the right of a string read as that string's label.
+fn Space.follows_string(self, strip: Strip) -> Bool {
+  [1, 2].any(back => @at(strip.column - back, strip.row) == :string)
+}
+
+fn Space.fill(edit self, strip: Strip) {
+  for column in strip.column..strip.end() { @rows[strip.row][column] = :writing }
 }

@@ -1,6 +1,6 @@
 import ./levels { deal_count, level_count, make_puzzle }
 import ./reading { read_mobile }
-import ./samples { branching }
+import ./samples { branching, smallest_size }
 
 fn drawn(whole: Load, hung: [Weight?], tilts: [Tilt], size: (Int, Int)) -> Frame {
   fitted = Layout.of(whole, size.0, size.1) else panic("it doesn't fit")
@@ -28,14 +28,6 @@ test "a mobile is drawn with its marks, hooks and weights" {
        ▐ 3 ▌            │              │
        ▝▀▀▀▘           (B)            (C)
     """
-}
-
-// The view asks for more room if it has under 72 columns, or if the mobile has no layout.
-fn smallest_size(whole: Load) -> (Int, Int) {
-  var columns = 80, rows = 17
-  while columns > 72 and Layout.of(whole, columns - 1, rows) is not none { columns -= 1 }
-  while Layout.of(whole, columns, rows - 1) is not none { rows -= 1 }
-  (columns, rows)
 }
 
 // An 80 by 24 terminal leaves 17 rows for the mobile.

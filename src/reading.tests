@@ -21,17 +21,29 @@ pub data SeenLabel { total: Int, place: (Int, Int) }
 // Each of `rods` comes just before those that hang beneath it.
 pub data SeenMobile { whole: Load, hung: List<Weight?>, rods: List<SeenRod> }
 
-// The mobile hangs from the top of the rows `first_row..end_row`, and nothing else is in them.
-pub fn read_mobile(frame: Frame, first_row: Size, end_row: Size) -> SeenMobile {
-  var reader = Reader { cells: frame.runs()[first_row..end_row].map(runs => cells_of(runs)) }
+// The mobile hangs from the top of the rows `first_row..end_row`, and nothing else is in them. If
+// it may have labels, `bare` is the same screen without the help.
+pub fn read_mobile(
+  frame: Frame,
+  first_row: Size,
+  end_row: Size,
+  bare: Frame? = none,
+) -> SeenMobile {
+  var reader = Reader.of(frame, first_row, end_row)
+  if bare is some(plain) {
+    reader.lift_labels(Reader.of(plain, first_row, end_row))
+  } else {
+    expect not frame.text().contains("weighs")
+  }
+
   column = reader.cells[0].find_where(cell => cell.char == '│') else panic("there's no string")
-  reader.find_labels()
   (whole, rods) = reader.read_load(column, 0)
   expect reader.labels.size == rods.count(seen => seen.label is not none)
   SeenMobile { whole, hung: reader.hung, rods }
 }
 
-data Cell { char: Char, style: Style }
+// A cell that's covered has a label over it.
+data Cell { char: Char, style: Style, is_covered: Bool = false }
 
 fn cells_of(runs: [tui.Run]) -> List<Cell> {
   runs.flat_map(run => run.text.char_list().map(char => Cell { char, style: run.style }))
@@ -47,30 +59,67 @@ type Reader {
   mark_width: Int? = none,
 }
 
+fn Reader.of(frame: Frame, first_row: Size, end_row: Size) -> Reader {
+  Reader { cells: frame.runs()[first_row..end_row].map(runs => cells_of(runs)) }
+}
+
 fn Reader.at(self, column: Int, row: Int) -> Char {
   line = @cells.get(row) else return ' '
   line.get(column)?.char else ' '
 }
 
-// This takes the place of a label that's been read, so that its number can't pass for a mark.
-const behind_label = '░'
+// Returns whether a label may lie over this: a blank, a tilted rod's dots or a piece of confetti.
+pub fn may_be_covered(char: Char) -> Bool {
+  char is ' ' | '⠁'..='⣿' | '*' | '•' | '▪' | '◆' | '+' | 'o' | '~'
+}
 
-fn Reader.find_labels(edit self) {
+// Reads the labels, and then lifts them off. They have to be all that differs from `bare`.
+fn Reader.lift_labels(edit self, bare: Reader) {
   for row in 0..@cells.size {
-    while @cells[row].find_where(cell => cell.char == 'w') is some(column) {
+    while @cells[row].find_where(cell => cell.char == 'w' and not cell.is_covered) is some(column) {
       @labels.push(@read_label(column, row))
     }
   }
+
+  for row, edit line in @cells {
+    for column, edit cell in line {
+      beneath = bare.at(column, row)
+      expect if cell.is_covered { may_be_covered(beneath) } else { cell.char == beneath }
+      cell.char = beneath
+    }
+
+    expect bare.cells[row].last_items(max(0, bare.cells[row].size - line.size))
+      .all(cell => cell.char == ' ')
+  }
 }
 
+// A label belongs to the string on its left, or else to the one on its right. Its number follows
+// the word, or else is beneath it.
 fn Reader.read_label(edit self, column: Int, row: Int) -> Label {
-  for offset, char in "weighs ".char_list() { expect @at(column + offset, row) == char }
-  var end = column + 7, total = 0
-  while @at(end, row).to_digit(10) is some(digit) { (total, end) = (10 * total + digit, end + 1) }
-  expect @at(column - 2, row) == '│' and @at(column - 1, row) == ' '
+  for offset, char in "weighs".char_list() { expect @at(column + offset, row) == char }
+  is_one_row = @at(column + 6, row) == ' ' and @at(column + 7, row).is_digit()
+  (start, number_row) = if is_one_row { (column + 7, row) } else { (column, row + 1) }
+  var end = start, total = 0
+  while @at(end, number_row).to_digit(10) is some(digit) {
+    (total, end) = (10 * total + digit, end + 1)
+  }
 
-  for edit cell in @cells[row][column - 1..end] { cell.char = behind_label }
-  Label { total, column, row, string_column: column - 2 }
+  expect total > 0
+  (blank, string_column) = if @at(column - 2, row) == '│' {
+    (column - 1, column - 2)
+  } else {
+    (end, end + 1)
+  }
+
+  expect @at(string_column, row) == '│' and @at(blank, row) == ' ' and @at(column - 1, row) != '│'
+
+  @cover(row, min(column, blank), max(column + 6, blank + 1))
+  @cover(number_row, min(column, blank), end)
+  Label { total, column, row, string_column }
+}
+
+fn Reader.cover(edit self, row: Int, start: Int, end: Int) {
+  for edit cell in @cells[row][start..end] { cell.is_covered = true }
 }
 
 // Returns the label that's beside the string of the rod whose ● is here.
@@ -144,7 +193,7 @@ data Half { marks: List<Place> = [], strokes: List<Stroke> = [] }
 
 fn Half.color(self) -> Color {
   color = @strokes[0].cell.style.color
-  expect @strokes.all(stroke => stroke.cell.style.color == color)
+  expect @strokes.all(stroke => stroke.cell.is_covered or stroke.cell.style.color == color)
   color
 }
 
@@ -163,12 +212,9 @@ fn Reader.read_half(self, string_column: Int, string_row: Int, step: Int) -> Hal
       row = mark_row
       half.marks.push(Place { mark: step * number, column, row })
       half.strokes.append(replace(edit since_mark, []))
-    } else if near.first_where(other => is_bar(@at(column, other))) is some(bar_row) {
-      row = bar_row
-      since_mark.push(Stroke { cell: @cells[row][column], row })
     } else {
-      // The bar may pass behind a label.
-      row = near.first_where(other => @at(column, other) == behind_label) else return half
+      row = near.first_where(other => is_bar(@at(column, other))) else return half
+      since_mark.push(Stroke { cell: @cells[row][column], row })
     }
   }
 }

@@ -17,10 +17,15 @@ fn Player.render(edit self) -> Frame {
 
 fn Player.look(edit self) -> Text { @render().text() }
 
-// The mobile is between the ceiling and the help.
+// The mobile is between the ceiling and the help. This expects the help to add only labels to it.
 fn Player.mobile(edit self) -> SeenMobile {
   frame = @render()
-  read_mobile(frame, 1, frame.rows - 6)
+  if not @app.shows_help { return read_mobile(frame, 1, frame.rows - 6) }
+
+  var unhelped = copy @app, bare = Frame.new((frame.columns, frame.rows))
+  unhelped.shows_help = false
+  draw(edit bare, unhelped)
+  read_mobile(frame, 1, frame.rows - 6, bare)
 }
 
 // Returns the side of each rod that's down on the screen.
@@ -652,9 +657,13 @@ table Verdict | sign: Str | words: Str {
 }
 
 // Expects the help to be right for the rod that has the brackets, going by what's on the screen.
-// Returns the verdict that's due, though another prompt may be showing in its place.
+// That includes every rod's label. Returns the verdict that's due, though another prompt may be
+// showing in its place.
 fn Player.expect_true_help(edit self) -> Verdict {
   mobile = @mobile()
+  expect mobile.rods.map(seen => seen.label?.total)
+    == labels_due(mobile.rods.map(seen => seen.rod), mobile.hung)
+
   [selected] = mobile.rods.filter(seen => seen.is_selected) else panic("one rod is selected")
   verdict: Verdict = match heavier_side(selected.rod, mobile.hung) {
     some(:left) => :left_dips
@@ -820,6 +829,54 @@ test "a label counts the weights on the rods further down" {
 test "a mobile with one rod has no label" {
   var player = Player(0, each(0..levels.deal_count))
   expect player.labels_after("h{player.app.game.puzzle.weights()[0]}a") == [none]
+}
+
+// Returns where the label of the rod at this position is, once the rods have settled.
+fn Player.place_after(edit self, typed: Str, rod: Size) -> (Int, Int)? {
+  _ = @press(typed)
+  _ = @wait()
+  _ = @expect_true_help()
+  @mobile().rods[rod].label?.place
+}
+
+test "a label goes to the left of its string while a mark is in its place" {
+  var player = wings()
+  expect player.place_after("h2c", 2) == (-9, 1)
+  expect player.look().contains("weighs 2 │")
+  expect player.place_after("8d", 2) == (2, 1)
+}
+
+test "in a crowded mobile, a label climbs its string until it has room" {
+  (level, deal, keys, rod, place) = each(
+    (11, 4, "1b9c9d6e2f", 3, (2, 2)),
+    (11, 0, "4a4c3d9e8g", 2, (-9, 2)),
+    (11, 15, "5a9b2d3e3g", 2, (2, 3)),
+    (8, 11, "3b4c5d2e6f", 1, (-9, 3)),
+  )
+  var player = Player(level, deal)
+  expect player.place_after("h{keys}", rod) == place
+}
+
+test "a label that the window's edge would cut short takes two rows, if its left is full" {
+  var player = Player(11, 0)
+  expect player.place_after("h3a2b9c8e4f9g", 4) == (2, 2)
+  rows = air_rows(player.look())
+  expect rows[7].ends_with("│ weighs") and rows[8].ends_with("│ 13")
+}
+
+test "at every level, H adds true labels and changes nothing else, in each frame of a swing" {
+  set_time_limit(120s)
+  var player = Player(each(4..level_count))
+  for hook, weight in player.app.game.puzzle.weights() {
+    _ = player.press("{weight}{picture.hook_letter(hook)}")
+    for _ in 0..=swing.swing_frames {
+      bare = air_rows(player.look())
+      _ = player.press("h")
+      _ = player.expect_true_help()
+      expect air_rows(player.press("h")) == bare
+      player.app.next_frame()
+    }
+  }
 }
 
 test "a label keeps its place beside the string in a larger window" {
