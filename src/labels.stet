@@ -1,13 +1,23 @@
 // The help's labels, which say what each lower rod weighs. They fit around a mobile that's been
 // drawn already, so they move nothing.
 import extra/tui { Frame }
-import ./mobile { Load, Weight }
+import ./mobile { Load, Weight, rods_of, weight_beneath }
 import ./palette
 import ./party
 import ./picture { Pivot }
 
+// Each rod but the top one has the weight of all that hangs from its string, unless nothing does.
+pub spec fn are_true_totals(rod_totals: [Int?], whole: Load, hung: [Weight?]) -> Bool {
+  rod_totals.size == rods_of(whole).size and every at, rod in rods_of(whole) {
+    weight = weight_beneath(:rod(rod), hung)
+    if at == 0 or weight == 0 { rod_totals[at] is none } else { rod_totals[at] == weight }
+  }
+}
+
 // Returns the number on each rod's label, in the order of `Load.rods`, or none if it has no label.
 pub fn totals(whole: Load, hung: [Weight?]) -> List<Int?> {
+  claim are_true_totals(result, whole, hung)
+
   rods = whole.rods()
   List.filled_by(rods.size, at => {
     total = Load.rod(rods[at]).weight(hung)
@@ -50,17 +60,25 @@ fn Place.strips(self, pivot: Pivot, total: Int) -> List<Strip> {
 
 // `frame` has the mobile on it. Each of its rods has an entry in `pivots` and in `rod_totals`.
 pub fn draw(edit frame: Frame, pivots: [Pivot], rod_totals: [Int?]) {
-  var space = Space.of(frame), waiting = copy rod_totals
+  // Each label has the number that was given for its own pivot.
+  claim before Place.strips(_, pivot, total) {
+    any at in 0..pivots.size {
+      pivots[at] == pivot and rod_totals.get(at) == some(some(total))
+    }
+  }
+
+  var space = Space.of(frame), is_placed = List.filled(pivots.size, false)
 
   // Every label tries one place before any tries the next, so none loses its own to one that moved.
   for place in places {
     for at, pivot in pivots {
-      total = waiting[at] else continue
+      if is_placed[at] { continue }
+      total = rod_totals[at] else continue
       strips = place.strips(pivot, total)
       if not strips.all(strip => space.has_room(strip)) { continue }
       if place is :left(_) and space.follows_string(strips[0]) { continue }
 
-      waiting[at] = none
+      is_placed[at] = true
       for strip in strips {
         space.fill(strip)
         frame.put(strip.column, strip.row, strip.text, palette.plain)

@@ -47,6 +47,11 @@ fn draw(edit frame: Frame, app: App) {
     swing.is_true_tilt(line.fall, rod, app.game.hung, app.frame)
   }
 
+  // Labels come only with the help, and go by the weights that are hanging now.
+  claim before labels.draw(_, _, rod_totals) {
+    app.shows_help and labels.are_true_totals(rod_totals, app.game.puzzle.whole, app.game.hung)
+  }
+
   whole = app.game.puzzle.whole
   desk = frame.rows - desk_rows
   fitted = fit(app, frame.columns, frame.rows) else return ask_for_room(edit frame, app)
