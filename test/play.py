@@ -116,6 +116,24 @@ def play_level(terminal, number, key):
     return mobile
 
 
+def read_labels(terminal, mobile):
+    """Turns on the help for a level mobile, and adds up the weights beneath each of its labels."""
+    bare = terminal.lines()
+    hung = {
+        top[1]: int(bare[row + 1][top.start(1)])
+        for row, line in enumerate(bare)
+        for top in re.finditer("▄([A-G])▄", line)
+    }
+    pivots = [(at.start(), row) for row, line in enumerate(bare) for at in re.finditer("●", line)]
+    lines = terminal.press("h", has("Left:"))
+    assert "".join(lines).count("weighs") == len(pivots) - 1
+    for column, row in pivots[1:]:
+        label = f"weighs {sum(hung[hook] for hook in hooks(read_load(bare, column, row)))}"
+        beside = rf".{{{column}}}│ {label}(?!\d)|.{{{max(0, column - len(label) - 1)}}}{label} │"
+        assert any(re.match(beside, line) for line in lines[row - 3:row]), "\n".join(lines)
+    terminal.press("h", lambda lines: lines == bare)
+
+
 def follow_tips(terminal):
     """Wins the last level from a bare mobile, by doing what the tips say."""
     for _ in range(7):
@@ -148,6 +166,7 @@ try:
     lines = terminal.press("", is_at_rest)
     assert read_load(lines, lines[1].index("│"), 1) == mobile and has("every star")(lines)
 
+    read_labels(terminal, mobile)
     terminal.press("r", has("Hang all the weights"))
     follow_tips(terminal)
 
