@@ -12,7 +12,7 @@ times distance. There are twelve levels, from one rod to five.
                  │                                               │
                  │                                               │
                  │                                               │
-           1⡀    │                                               │   ⣀⣀1⣤⡴⠶⠞⠛2
+           1⡀    │ weighs 3                             weighs 3 │   ⣀⣀1⣤⡴⠶⠞⠛2
            │⠙⠛⠛⠛⠶●⠶⣤⣤⣤⣄⣀⣀⣀                                  ⣀⣀⣤⣤[●]⠛⠛⠉⠉      │
          ▗▄A▄▖        ⠈1⠉⠉⠛⠛⠛2⠶⠶⠶⣤⣤3⣄⣀⣀⣀           ⣀⣀2⣤⡴⠶⠞⠛1⠉⠉              (D)
          ▐ 1 ▌                      ⠈⠉⠉⠉⠛4     3⠞⠛⠛⠉⠉
@@ -28,6 +28,9 @@ times distance. There are twelve levels, from one rod to five.
                              ▌   ·      ·      ·    ▐ 4 ▌ ▐
                              ▀▀▀▀▀▀▀▀▀▀▀▀▀▀▀▀▀▀▀▀▀▀▀▀▀▀▀▀▀▀
           H help  T tip  U undo  Tab rod  R restart  N new  + - level  Q quit
+
+The help, H, shows the multiplication for the selected rod, and labels each lower rod with the total
+that hangs from its string. A label moves aside where it would hide a mark, a hook or a weight.
 
 A child who is stuck can press T for a nudge, and again to be told the move. U steps back. Winning a
 puzzle in which a move was told earns a small star, ✦, and any other win earns ★.
@@ -45,7 +48,7 @@ window that's too small for the puzzle says so, and until it fits, only +, - and
 | 1 to 9 | Picks the weight with that number |
 | A to G | Hangs the picked weight on that hook. With none picked, takes down the one that's there |
 | Esc or Backspace | Puts the picked weight back |
-| H or ? | Shows or hides the multiplication on each side of the selected rod, which has `[●]` |
+| H or ? | Shows or hides the multiplication on each side of the selected rod, which has `[●]`, and what each lower rod weighs |
 | T | Gives a nudge. Another T tells the move |
 | U | Takes back the last change to the hung weights |
 | Tab, Right or Down | Selects the next rod |
@@ -89,6 +92,9 @@ Each proof covers the calls that return. That the program never panics or hangs 
 - **The help's numbers.** The total for each side of a rod, and which side has more, are worked out
   rightly. There's always a selected rod, and using a hook selects the one that it hangs from.
   Writing the help out is only tested.
+- **The labels' numbers.** Labels are drawn only with the help on. The number that's worked out for
+  a lower rod is the total that's hanging beneath it now, and there's none for an empty rod or the
+  top one. Writing it out, finding room for it and putting it by the right string are only tested.
 - **Keys that must do nothing.** Enter before a win, and any key but + and - while the puzzle can't
   be seen, leave the level, the puzzle, the hung and picked weights, the steps, the selected rod,
   the help, the tip, which puzzles are helped and the stars as they are. Telling whether the puzzle
@@ -118,6 +124,11 @@ versions of the rules that share no logic with the program.
 - The message in a small window, at every size up to 30 by 12, and keys that come in one burst or
   just after a resize.
 - That the help's sums, verdict and colors are those of the rod that has the brackets.
+- That each label on the screen is there, is true and is in its usual place whenever that's free,
+  and that the help moves nothing and hides no mark, hook, weight or string. Every branching deal is
+  tried with the widest labels at the steepest tilts, at 80 by 24 and in the smallest window that it
+  fits. One deal of each branching level is read in every frame of its swings. Other weights, tilts
+  and sizes are sampled.
 - Each tip's move, rod and words. They're followed to a win in all 600 deals, from every position in
   levels 2 and 4, and from random positions.
 - That T answers within a tenth of a second. test/play.py times it in each puzzle of the last level,
