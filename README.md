@@ -62,50 +62,49 @@ window that's too small for the puzzle says so, and until it fits, only +, - and
 Shift-Tab doesn't work on the Linux console, but Left and Up do.
 
 ## What's proved
-Each proof covers the calls that return. That the program never panics or hangs is only tested.
+The proofs are about what the game works out. Three things are only tested, for every rule below:
+that each key asks for the right action, that the screen shows the result rightly, and that the
+program never panics or hangs.
 
-- **Rods dip truly.** Every rod gets a tilt of its own. From the fourth frame after a move, the line
-  that it's drawn along slopes to the side with more weight times distance, counting everything
-  beneath it. The line is never level unless the rod balances. The rods count as moving until each
-  has settled, and one that balances settles level. A line that slopes does so by enough to move
-  something that hangs from it by a row. That every rod is drawn, that its cells follow its line,
-  and the timer that brings each frame are only tested.
-- **Every puzzle that's dealt can be solved.** It's checked first, as the next section says. From
-  any position, taking everything down and then picking and hanging its solution one weight at a
-  time wins. Which key does which of those is only tested.
+- **Rods dip truly.** From the fourth frame after a move, a rod that doesn't balance slopes to the
+  side with more weight times distance, counting everything beneath it. Its farthest end is at least
+  a row from level. A rod is never level unless it balances, and one that balances settles level.
+  Timing and counting the frames are only tested.
 - **Winning.** A puzzle is won exactly when all its weights are hung and every rod balances, in any
-  arrangement. Showing a win is only tested.
-- **Stars.** Hanging the weight that wins earns ★, or ✦ if the puzzle is helped. A star is never lost
-  or made smaller, grows only by a win at its level, and never becomes ★ in a helped puzzle. A told
-  move makes a puzzle helped, nothing else does, and only a different puzzle of that level clears
-  it. Telling whether two puzzles differ, and drawing the stars, are only tested.
-- **Tips.** From any position, doing just what the tips say wins, in at most two moves for each
-  weight. A tip aims at a win that keeps the most hung weights, of all the wins that there are. It's
-  to hang a weight exactly when the puzzle can still be won without moving any. How ties are broken,
-  which hook comes first, and the words, such as "So far so good", are only tested.
-- **Stepping back.** Each change to the hung weights is one step, and a move that changes nothing
-  isn't one. Undoing restores the weights from before the last step, and the steps lead back to the
-  bare mobile. That a new puzzle has no steps is only tested.
+  arrangement.
+- **No dead ends.** From any position, you can win by taking everything down, and then hanging the
+  puzzle's solution one weight at a time.
+- **Stars.** Hanging the weight that wins earns ★, or ✦ if a tip has told a move in that puzzle. Only
+  a told move counts against you, and it counts until a different puzzle of that level is dealt. A
+  star is never lost or made smaller, and grows only by a win at its level. Starting with no stars,
+  and telling whether two puzzles differ, are only tested.
+- **Tips.** From any position, asking for each move and then doing just that wins, in at most two
+  moves for each weight. A tip aims at a win that leaves the most hung weights where they are. It
+  says to hang a weight exactly when you can still win without moving any. The choice among equally
+  good moves, and the wording, are only tested.
+- **Stepping back.** Undoing restores the weights from before the last step, and the steps lead back
+  to the bare mobile. Every step changes the hung weights. That each move, including R, takes just
+  one U to undo, and that a new puzzle has no steps, are only tested.
 - **No weight is lost or doubled.** No more weights of a number are ever hung than the tray started
-  with. Using a hook changes no other hook, and the mobile's weight is just the total of those that
-  are hung. That the tray shows all the rest is only tested.
-- **The help's numbers.** The total for each side of a rod, and which side has more, are worked out
-  rightly. There's always a selected rod, and using a hook selects the one that it hangs from.
-  Writing the help out is only tested.
-- **The labels' numbers.** Labels are drawn only with the help on. The number that's worked out for
-  a lower rod is the total that's hanging beneath it now, and there's none for an empty rod or the
-  top one. Writing it out, finding room for it and putting it by the right string are only tested.
-- **Keys that must do nothing.** Enter before a win, and any key but + and - while the puzzle can't
-  be seen, leave the level, the puzzle, the hung and picked weights, the steps, the selected rod,
-  the help, the tip, which puzzles are helped and the stars as they are. Telling whether the puzzle
-  can be seen is only tested.
-- **Room on the ceiling.** In 72 columns or more, the places for the stars and for a level's name of
-  up to 18 columns are inside the window, and clear of each other and of the top string. That the
-  names are that short, and drawing it all, are only tested.
+  with. Using a hook changes no other hook, and the mobile weighs just the total of what's hung.
+  That the tray has all the rest is only tested.
+- **The help's numbers.** The total for each side of a rod, and which side has more, are right.
+  There's always a selected rod, and using a hook selects the one that it hangs from. That the help
+  is about that rod, and the multiplication written before each total, are only tested.
+- **The labels' numbers.** A lower rod's number is the total that's hanging beneath it now. An empty
+  rod and the top rod have none, and there are no labels with the help off. That each label appears,
+  and is beside the right string, is only tested.
+- **Keys that must do nothing.** Enter doesn't change the game before a win. While the window is too
+  small, no key but + and - changes it, though Q still quits. Telling whether the window is too small
+  is only tested.
+- **Room on the ceiling.** In 72 columns or more, the stars and the level's name fit in the window,
+  clear of each other and of the top string. That's for a name of up to 18 columns, and that the
+  names are that short is only tested.
 
 ## What's checked as it runs
-Every puzzle is built around a solution. Before it's dealt, it's checked to balance with that
-solution and to have a hook for each weight. That check is proved, but not that a puzzle passes it.
+**Every puzzle can be solved.** Each is built around a solution, and is dealt only after a check that
+the solution balances and has a hook for each weight. The check is proved right. That every puzzle
+passes it is only tested.
 
 ## What's only tested
 The tests of the screen read it as a child would, by following the strings, and judge it by plain
