@@ -517,6 +517,43 @@ test "a tip lasts until the hung weights or the puzzle change, even if they chan
   expect tip_on(player.press(each("4bu", "ru", "-+2a"))) is none and player.hear("t") == nudge
 }
 
+// This puzzle of level 3 has a tray of 1, 4 and 5.
+fn three() -> Player { Player(2, 11) }
+
+// This puzzle of level 3 has a tray of 2, 2 and 3.
+fn twins() -> Player { Player(2, 12) }
+
+test "a tip to take a weight down starts with Esc while another is picked" {
+  var player = three()
+  expect player.hear("4att") == "Take the 4 down: press A."
+  expect player.hear("1") == "Take the 4 down: press Esc, then A."
+  expect player.read_screen().picked == 1
+  expect player.hear(each("\x1b", "\x7f", "t", "7z")) == "Take the 4 down: press A."
+  _ = player.press("a")
+  expect player.mobile().hung == [none, none, none]
+}
+
+test "a tip to take a weight down starts with Esc while its twin is picked" {
+  var player = twins()
+  expect player.hear("2ctt2") == "Take the 2 down: press Esc, then C."
+  expect player.hear("t") == "Take the 2 down: press C." and player.read_screen().picked is none
+  _ = player.press("c")
+  expect player.mobile().hung == [none, none, none]
+}
+
+test "a picked weight doesn't change a nudge, or a tip to hang a weight" {
+  var player = three()
+  expect player.hear("tt4") == "Hang the 1 on A."
+  _ = player.press("1a")
+  expect player.mobile().hung == [1, none, none]
+  expect player.hear("4at1") == "A weight has to move. Think about A, B and C."
+}
+
+test "a hook's letter hangs the picked weight, whatever the tip says" {
+  var player = three()
+  expect tray(player.press("4att1a")) == "▌·▐4▌▐5▌▐" and player.mobile().hung == [1, none, none]
+}
+
 test "T and U do nothing in a small window" {
   var player = wings()
   _ = player.press("1at")
