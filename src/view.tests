@@ -1253,3 +1253,45 @@ test "the screen agrees with a plain version of the game as the window shrinks a
 
   expect player.read_screen() == model.on_screen()
 }
+
+// Returns the keys that a told move names, in order, and what hangs once that move is made. It goes
+// by the words alone.
+fn read_told_move(said: Str, take hung: List<Weight?>) -> (List<Text>, List<Weight?>) {
+  words = said.words().map(word => Text(word.trim_chars(ascii_set(".,:"))))
+  letter = words[words.size - 1]
+  hook = "ABCDEFG".find_bytes(letter) else panic("it names no hook")
+  [weight] = weights_in(said) else panic("it names no weight")
+  if words[0] == "Hang" {
+    hung[hook] = weight
+    return (["{weight}", letter], hung)
+  }
+
+  expect words[0] == "Take" and hung[hook] == weight
+  hung[hook] = none
+  named = words[(words.find("press") else panic("it names no key")) + 1..]
+  (named.filter(word => word != "then").map(word => word.replace("Esc", "\x1b")), hung)
+}
+
+test "doing just what a told move says makes that move, whatever has been picked since" (
+  level: Level,
+  deal: Deal,
+  hangs: List<(Slot, Slot)>,
+  afterward: List<Step>,
+) {
+  set_time_limit(120s)
+  var player = Player(level, deal)
+  for (slot, hook) in hangs.first_items(10) { _ = player.take_step(:hang(slot, hook)) }
+  _ = player.press("tt")
+  for step in afterward.first_items(2) { _ = player.take_step(step) }
+
+  // Z ends any passing reply.
+  for typed in ["z"] + player.app.game.puzzle.weights().map(weight => "{weight}z") {
+    var child = Player { app: player.app, session: ui.Session.new((80, 24)) }
+    said = tip_on(child.press(typed)) else continue
+    if said.contains("Think about") { continue }
+
+    (told_keys, expected) = read_told_move(said, child.mobile().hung)
+    for key in told_keys { _ = child.press(key) }
+    expect child.mobile().hung == expected
+  }
+}
