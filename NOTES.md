@@ -23,6 +23,7 @@ dips? It would move less often, but would leave the ticket's place even when tha
 12. No star is ever lost or made smaller during a run, and a helped puzzle never earns ★.
 13. A label always gives the true total of everything that hangs from its string.
 14. Turning the help on or off moves no rod, hook or weight.
+15. Whenever a told move is on the screen, doing just what it says makes that move, whatever is picked.
 
 ## Other rules
 - Hanging a weight on a full hook sends the one that was there back to the tray.
@@ -77,6 +78,8 @@ dips? It would move less often, but would leave the ticket's place even when tha
   missing one. It chooses the hook with the most rods above it, and then the earliest letter.
 - A nudge says "A weight has to move" or "So far so good", and names every hook that hangs directly
   from that hook's rod.
+- A told move reads "Hang the 1 on A." or "Take the 4 down: press A." While a weight is picked, the
+  second reads "Take the 4 down: press Esc, then A."
 - T selects that rod, puts back any picked weight, and moves nothing else. After a win it does
   nothing, though like any key it ends a passing reply.
 - The tip takes the prompt's place until the hung weights or the puzzle change, even while a weight

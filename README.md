@@ -130,6 +130,8 @@ versions of the rules that share no logic with the program.
   and sizes are sampled.
 - Each tip's move, rod and words. They're followed to a win in all 600 deals, from every position in
   levels 2 and 4, and from random positions.
+- That pressing the keys that a told move names makes that move, whatever has been picked since. It's
+  tried in random positions, with each weight picked in turn.
 - That T answers within a tenth of a second. test/play.py times it in each puzzle of the last level,
   and allows five tries.
 - The keys, the tray, the tip, the steps, the stars and the win, which are compared with a plain

@@ -21,6 +21,7 @@ pub data Model {
 pub data Memory {
   // The hooks and the tray before each step.
   steps: List<(List<Weight?>, List<Weight>)> = [],
+  // As it reads while nothing is picked.
   tip: Text? = none,
   // The mobile and the tray that were last dealt at each level, and the levels where those had
   // help.
@@ -29,6 +30,15 @@ pub data Memory {
 }
 
 pub fn Model.on_screen(self) -> Model { Model { ..self, memory: Memory {} } }
+
+// Returns the tip as it reads now.
+pub fn Model.tip(self) -> Text? {
+  @memory.tip.map(tip => if @picked is none {
+    tip
+  } else {
+    tip.replace("press ", "press Esc, then ")
+  })
+}
 
 // Starts a puzzle with bare hooks and these weights.
 pub fn Model.start(edit self, mobile: SeenMobile, take tray: List<Weight>) {

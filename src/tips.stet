@@ -179,8 +179,11 @@ pub fn Tip.nudge_text(self, whole: Load) -> Text {
   }
 }
 
-pub fn Tip.move_text(self) -> Text {
+// A hook's letter would hang a weight that's picked, so that has to go back before one comes down.
+pub fn Tip.move_text(self, picked: Weight?) -> Text {
   match @action {
+    :take_down if picked is not none =>
+      "Take the {@weight} down: press Esc, then {hook_letter(@hook)}."
     :take_down => "Take the {@weight} down: press {hook_letter(@hook)}."
     :hang => "Hang the {@weight} on {hook_letter(@hook)}."
   }

@@ -10,7 +10,7 @@ fn expect_tips_win(take game: Game) {
     said = plain.PlainTip {
       rod: tip.rod(whole),
       nudge: tip.nudge_text(whole),
-      move: tip.move_text(),
+      move: tip.move_text(none),
     }
 
     expect said == plain.tip_for(whole.rods(), ways, game.hung)

@@ -188,7 +188,7 @@ fn prompt(app: App) -> Run {
 
   match app.advice {
     some(:nudge(tip)) => return Run { text: tip.nudge_text(app.game.puzzle.whole) }
-    some(:move(tip)) => return Run { text: tip.move_text() }
+    some(:move(tip)) => return Run { text: tip.move_text(app.picked) }
     none => {}
   }
 

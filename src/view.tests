@@ -1174,7 +1174,7 @@ fn Player.press_with(edit self, edit model: Model, key: Str, window: (Int, Int) 
   }
 
   expect @read_screen() == model.on_screen()
-  if @app.notice is none { expect tip_on(@look()) == model.memory.tip }
+  if @app.notice is none { expect tip_on(@look()) == model.tip() }
   if @app.notice is none and model.is_won {
     expect @look().contains("with a tip!") == model.memory.helped.has(model.level)
   }
