@@ -2,6 +2,8 @@
 import sockets { FakeSignals }
 import system { FakeEnv, FakeLog, FakeStdin, FakeStdout }
 import unix { FakeTerminal }
+import extra/tui { Color, Style }
+import ./levels { Deal }
 
 with Env = FakeEnv.new(),
   Log = FakeLog.new(),
@@ -62,4 +64,51 @@ test "the terminal is put back after SIGTERM" {
 test "it says so if there's no terminal" {
   Terminal.attached = false
   expect main() == 1 and Log.lines.any(line => line.contains("can't use the terminal"))
+}
+
+// Plays on this kind of terminal, with 6 seconds after each burst of keys, which outlasts a party.
+// Returns each style that the terminal was sent.
+fn styles_sent(term: Str, deal: Deal, bursts: [Text]) -> List<Style> {
+  run_as_written()
+  Env.vars["TERM"] = term
+  Random.below.answer_next(deal)
+  for at, keys in bursts + ["\x03"] { Stdin.after(1s + 6s * at, keys) }
+  expect main() == 130
+
+  var styles = List<Style>(), style = Style {}
+  for sequence in Stdout.out.split('\x1b') {
+    body = sequence.strip_prefix("[") else continue
+    end = body.find_where(byte => byte.is_letter()) else continue
+    if body[end] != 'm' { continue }
+    style = style.after_codes(body[..end])
+    styles.push_unique(style)
+  }
+
+  styles
+}
+
+// The colors that README.md lists for a terminal with 16.
+fn is_listed(style: Style) -> Bool {
+  style.background is :usual and match style.color {
+    :usual | :red | :magenta | :numbered(8 | 9 | 12 | 13) => true
+    :green => not style.bold
+    else => false
+  }
+}
+
+// This goes to the puzzle of level 7 that has a tray of 1, 2, 4 and 8, and wins it.
+fn styles_in_wings(term: Str) -> List<Style> {
+  styles = styles_sent(term, 24, ["++++++", "h8d", "q", "1a4b2c"])
+  expect Stdout.out.contains("Press Q again to quit") and Stdout.out.contains("You balanced it!")
+  styles
+}
+
+test "with 16 colors, a whole game keeps to those that show on white and on black" {
+  expect styles_in_wings("xterm").filter(style => not is_listed(style)) == []
+}
+
+test "with 256 colors, the game has its mid-tones" {
+  mid_tones = [33, 35, 37, 71, 99, 137, 168, 170, 172, 178, 203, 208, 245]
+  expect Set.of(styles_in_wings("xterm-256color").map(style => style.color))
+    == Set.of([Color.usual] + mid_tones.map(number => Color.numbered(u8(number))))
 }
