@@ -3,7 +3,8 @@ import sockets { FakeSignals }
 import system { FakeEnv, FakeLog, FakeStdin, FakeStdout }
 import unix { FakeTerminal }
 import extra/tui { Color, Style }
-import ./levels { Deal }
+import ./levels { Deal, Level }
+import ./picture { hook_letter }
 
 with Env = FakeEnv.new(),
   Log = FakeLog.new(),
@@ -111,4 +112,28 @@ test "with 256 colors, the game has its mid-tones" {
   mid_tones = [33, 35, 37, 71, 99, 137, 168, 170, 172, 178, 203, 208, 245]
   expect Set.of(styles_in_wings("xterm-256color").map(style => style.color))
     == Set.of([Color.usual] + mid_tones.map(number => Color.numbered(u8(number))))
+}
+
+// Q comes with another key, so that two in a row don't end the run.
+const any_keys = [
+  "1", "2", "3", "4", "5", "6", "7", "8", "9", "a", "b", "c", "d", "e", "f", "g", "h", "t", "u",
+  "r", "n", "+", "-", "\t", "\r", "zq",
+]
+
+test "with 16 colors, nothing is drawn in any other, whatever is pressed in whichever puzzle" (
+  level: Level,
+  deal: Deal,
+  wins_first: Bool,
+  is_small: Bool,
+  choices: List<u8>,
+) {
+  set_time_limit(120s)
+  var opening = "+".repeat(level)
+  for hook, entry in levels.make_puzzle(level, deal).solution {
+    if wins_first and entry is some(weight) { opening.add("{weight}{hook_letter(hook)}") }
+  }
+
+  if is_small { Terminal.after(10s, 60, 20) }
+  keys = choices.first_items(12).map(choice => Text(any_keys[choice % any_keys.size]))
+  expect styles_sent("xterm", deal, [opening] + keys).all(style => is_listed(style))
 }
