@@ -24,6 +24,7 @@ dips? It would move less often, but would leave the ticket's place even when tha
 13. A label always gives the true total of everything that hangs from its string.
 14. Turning the help on or off moves no rod, hook or weight.
 15. Whenever a told move is on the screen, doing just what it says makes that move, whatever is picked.
+16. With 16 colors, nothing is ever drawn in a color outside README.md's list.
 
 ## Other rules
 - Hanging a weight on a full hook sends the one that was there back to the tray.
@@ -38,6 +39,8 @@ dips? It would move less often, but would leave the ticket's place even when tha
 - Using a hook's letter selects the rod that it hangs from.
 - Tab goes down each branch in turn, from left to right, and then back to the top rod.
 - The help gives each side of the selected rod the color of its sum, and stays on between puzzles.
+- A bare rod, a level rod, a tilted rod and the help's two sides have five different colors, even on
+  a terminal with 16. There, weights may share colors.
 - Typing a number that isn't in the tray puts back the weight that was picked.
 - Ctrl-H counts as Backspace, = as +, and _ as -.
 - Shift-Tab needn't work on the Linux console, which sends it as Esc and then Tab.

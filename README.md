@@ -43,6 +43,10 @@ puzzle in which a move was told earns a small star, ✦, and any other win earns
 It needs a UTF-8 terminal. 80 by 24 is enough, and the mobile grows to fill a larger one. A
 window that's too small for the puzzle says so, and until it fits, only +, - and Q act.
 
+The game can't know the terminal's background. So on one that reports 16 colors, such as TERM=xterm,
+it keeps to the terminal's own text color, gray, red, magenta, bright blue, and a green that's
+neither bright nor bold. Red and magenta may be bright, and some weights share a color.
+
 | Key | What it does |
 |-|-|
 | 1 to 9 | Picks the weight with that number |
@@ -94,6 +98,8 @@ program never panics or hangs.
 - **The labels' numbers.** A lower rod's number is the total that's hanging beneath it now. An empty
   rod and the top rod have none, and there are no labels with the help off. That each label appears,
   and is beside the right string, is only tested.
+- **16 colors.** Whatever a piece of text's color is, the one that's chosen for it on such a terminal
+  is in the list above. That everything on the screen goes through that choice is only tested.
 - **Keys that must do nothing.** Enter doesn't change the game before a win. While the window is too
   small, no key but + and - changes it, though Q still quits. Telling whether the window is too small
   is only tested.
@@ -123,6 +129,8 @@ versions of the rules that share no logic with the program.
 - The message in a small window, at every size up to 30 by 12, and keys that come in one burst or
   just after a resize.
 - That the help's sums, verdict and colors are those of the rod that has the brackets.
+- That a terminal with 16 colors is sent only those in the list, through a whole win and in random
+  play, and that the rods' colors still differ there.
 - That each label on the screen is there, is true and is in its usual place whenever that's free,
   and that the help moves nothing and hides no mark, hook, weight or string. Every branching deal is
   tried with the widest labels at the steepest tilts, at 80 by 24 and in the smallest window that it

@@ -22,8 +22,9 @@ fn screen_options() -> ui.Options { ui.Options { uses_mouse: false, uses_alt: fa
 // Takes over the terminal, runs the view until it ends, and then puts the terminal back.
 fn run_on_screen(edit app: App) -> ui.Ending {
   (ending, received) = terminal.full_screen(time_to_stop, screen => with ScreenIo = screen.io() {
+    color_support = ScreenIo.palette()
     ui.run(edit app, screen_options(), (edit draft, edit provider) => with ui.View = edit provider {
-      view.show(edit draft)
+      view.show(edit draft, color_support)
     })
   })
 

@@ -1,5 +1,6 @@
 // The whole screen. From the top, it has the ceiling, the mobile, the help, a prompt, the tray and
 // the keys.
+import colors { ColorSupport }
 import extra/term_ui as ui
 import extra/tui { Frame, Run, Style }
 import ./app { App }
@@ -18,9 +19,13 @@ const least_columns = 72
 // The rows below the mobile.
 const desk_rows = 6
 
-pub fn show(edit app: App) {
+pub fn show(edit app: App, color_support: ColorSupport) {
   ui.with_size((columns, rows) => {
-    ui.canvas((edit frame) => draw(edit frame, app))
+    ui.canvas((edit frame) => {
+      draw(edit frame, app)
+      if color_support is :ansi16 { frame = palette.in_basic_colors(frame) }
+    })
+
     if app.is_animating() and ui.every("frame", swing.frame_time) { app.next_frame() }
     ui.intercept_keys(event => {
       :key(sent_key, sent_mods) = event else return false

@@ -5,14 +5,16 @@ import ./model { Model }
 import ./plain { heavier_side, labels_due, multiplication }
 import ./reading { SeenMobile, read_mobile }
 
-type Player { app: App, session: ui.Session }
+type Player { app: App, session: ui.Session, color_support: ColorSupport = :ansi256 }
 
 fn Player.new(level: Level, deal: Deal = 0, size: (Int, Int) = (80, 24)) -> Player {
   Player { app: App.new(level, deal), session: ui.Session.new(size) }
 }
 
 fn Player.render(edit self) -> Frame {
-  @session.render((edit provider) => with ui.View = edit provider { show(edit @app) })
+  @session.render((edit provider) => with ui.View = edit provider {
+    show(edit @app, @color_support)
+  })
 }
 
 fn Player.look(edit self) -> Text { @render().text() }
@@ -781,6 +783,37 @@ test "without the help, a rod is all one color, which is green only when it bala
   _ = player.press("hh{keys}")
   _ = player.wait()
   expect player.mobile().rods[0].colors == (style.color, style.color)
+}
+
+test "with 16 colors, bare, tilted and level rods and the help's two sides all differ" {
+  var player = wings()
+  player.color_support = :ansi16
+  _ = player.press("h8d")
+  _ = player.wait()
+  _ = player.expect_true_help()
+  [top, bare, selected] = player.mobile().rods.map(seen => seen.colors) else panic("it has 3 rods")
+  expect top == (:red, :red) and bare == (:usual, :usual)
+  expect selected == (:numbered(12), :magenta)
+
+  _ = player.press("1a4b2c")
+  _ = player.wait()
+  expect player.mobile().rods[0].colors == (:green, :green)
+}
+
+test "16 colors change no character on the screen" (level: Level, deal: Deal, steps: List<Step>) {
+  set_time_limit(120s)
+  var player = Player(level, deal)
+  for step in steps.first_items(20) {
+    screen = player.take_step(step)
+    var basic = Player {
+      app: player.app,
+      session: ui.Session.new((80, 24)),
+      color_support: :ansi16,
+    }
+
+    expect basic.look() == screen
+    if basic.app.shows_help { _ = basic.expect_true_help() }
+  }
 }
 
 test "in every puzzle, the letters reach every hook and the sums fit the narrowest screen" {
