@@ -916,6 +916,20 @@ test "a label goes to the left of its string while a mark is in its place" {
   expect player.place_after("8d", 2) == (2, 1)
 }
 
+test "a label doesn't sit midway between two strings" {
+  var player = wings()
+  expect player.place_after("h4a8b1c2d", 1) == (-10, 1) and player.place_after("", 2) == (2, 1)
+  expect player.look().contains("weighs 12 │") and player.look().contains("│ weighs 3")
+}
+
+// This puzzle of level 9 has a tray of 3, 4, 5, 6, 9 and 9.
+fn chimes() -> Player { Player(8, 28) }
+
+test "a label doesn't touch another string" {
+  var player = chimes()
+  expect player.place_after("h5b", 1) == (-9, 2) and player.look().contains("weighs 5 │")
+}
+
 test "in a crowded mobile, a label climbs its string until it has room" {
   (level, deal, keys, rod, place) = each(
     (11, 4, "1b9c9d6e2f", 3, (2, 2)),
