@@ -2,23 +2,76 @@ import ./layout { Layout }
 import ./levels { Deal, deal_count, level_count, make_puzzle }
 import ./picture { Picture }
 import ./plain { labels_due }
-import ./reading { may_be_covered, read_mobile }
+import ./reading { SeenLabel, may_be_covered, read_mobile }
 import ./samples { smallest_size }
 import ./swing { Tilt }
 
-// Returns whether the ticket's place for a label is inside the window, hides nothing that matters
-// and has no mark right after it.
-fn is_place_free(bare: Frame, pivot: Pivot, total: Int) -> Bool {
-  line = bare.text().lines()[pivot.row - 1].char_list() + List.filled(bare.columns + 1, ' ')
-  last = pivot.column + if total < 10 { 9 } else { 10 }
-  last < bare.columns
-    and line[pivot.column + 1..=last].all(char => may_be_covered(char))
-    and not line[last + 1].is_digit()
+// A row of a label's words, without the blank beside the string.
+data Words { row: Int, first: Int, last: Int }
+
+// Returns a label's places, in the order that NOTES.md gives.
+fn places_of(pivot: Pivot, total: Int) -> List<List<Words>> {
+  (column, digits) = (pivot.column, "{total}".size)
+  var found = List<List<Words>>()
+  for up in 1..=3 {
+    found.push([Words { row: pivot.row - up, first: column + 2, last: column + 8 + digits }])
+    found.push([Words { row: pivot.row - up, first: column - 8 - digits, last: column - 2 }])
+  }
+
+  found.push([
+    Words { row: pivot.row - 2, first: column + 2, last: column + 7 },
+    Words { row: pivot.row - 1, first: column + 2, last: column + 1 + digits },
+  ])
+  found
 }
 
-// Expects the whole mobile to be readable, with a true label on each rod that's owed one, in the
-// ticket's place whenever that's free. Returns the picture.
-fn expect_labeled(whole: Load, hung: [Weight?], tilts: [Tilt], size: (Int, Int)) -> Text {
+fn place_taken(label: SeenLabel, pivot: Pivot) -> List<Words> {
+  places_of(pivot, label.total).first_where(place => {
+    (place[0].first - pivot.column, pivot.row - place[0].row) == label.place
+      and (place.size == 2) == label.is_stacked
+  }) else panic("the label is in none of its places")
+}
+
+// The mobile without its labels.
+data Scene { lines: List<List<Char>>, columns: Int }
+
+fn Scene.at(self, column: Int, row: Int) -> Char { @lines[row].get(column) else ' ' }
+
+// Returns whether a place is inside the window, hides nothing that matters, and runs into no mark
+// and none of the other labels.
+fn Scene.is_free(self, place: [Words], pivot: Pivot, others: [Words]) -> Bool {
+  place.all(words => {
+    (first, last) = (min(words.first, pivot.column + 1), max(words.last, pivot.column - 1))
+    if words.row < 0 or first < 0 or last >= @columns { return false }
+    for column in first..=last {
+      if not may_be_covered(@at(column, words.row)) { return false }
+    }
+
+    not @at(first - 1, words.row).is_digit()
+      and not @at(last + 1, words.row).is_digit()
+      and others.all(
+        other => other.row != words.row or other.last < first - 1 or other.first > last + 1
+      )
+  })
+}
+
+fn Words.distance(self, column: Int) -> Int { max(@first - column, column - @last) }
+
+// Returns whether a place is nearer to its own string than to any other in its row.
+fn Scene.is_nearest(self, place: [Words], pivot: Pivot) -> Bool {
+  for words in place {
+    for column, char in @lines[words.row] {
+      if char != '│' or column == pivot.column { continue }
+      if words.distance(column) <= words.distance(pivot.column) { return false }
+    }
+  }
+
+  true
+}
+
+// Expects the whole mobile to be readable, with a true label on each rod that's owed one. Each has
+// to be in the first of its places that's free and nearest to its own string, if there is one.
+fn expect_labeled(whole: Load, hung: [Weight?], tilts: [Tilt], size: (Int, Int)) {
   fitted = Layout.of(whole, size.0, size.1) else panic("it doesn't fit")
   var frame = Frame.new(size)
   pivots = Picture { layout: fitted, hung, tilts }.draw(edit frame, whole)
@@ -28,14 +81,27 @@ fn expect_labeled(whole: Load, hung: [Weight?], tilts: [Tilt], size: (Int, Int))
   seen = read_mobile(frame, 0, size.1, bare)
   expect seen.whole == whole and seen.hung == hung
   due = labels_due(seen.rods.map(rod => rod.rod), hung)
+  scene = Scene { lines: bare.text().lines().map(line => line.char_list()), columns: size.0 }
+  taken = List.filled_by(pivots.size, at => {
+    seen.rods[at].label.map(label => place_taken(label, pivots[at])) else []
+  })
+
   for at, rod in seen.rods {
     expect (rod.dip == :left) == (tilts[at] < 0) and (rod.dip == :right) == (tilts[at] > 0)
     expect rod.label?.total == due[at]
     label = rod.label else continue
-    expect (label.place == (2, 1)) == is_place_free(bare, pivots[at], label.total)
-  }
+    (pivot, others) = (pivots[at], (taken[..at] + taken[at + 1..]).flat_map(place => place))
+    choices = places_of(pivot, label.total)
+    free = choices.filter(place => scene.is_free(place, pivot, others))
+    expect taken[at]
+      == (free.first_where(place => scene.is_nearest(place, pivot))
+        else free.first_where(place => place[0].first > pivot.column))
 
-  frame.text().trim_end()
+    // No other label can push it out of a usual place that will do.
+    if scene.is_free(choices[0], pivot, []) and scene.is_nearest(choices[0], pivot) {
+      expect taken[at] == choices[0]
+    }
+  }
 }
 
 // With a 9 on every hook, each label is as wide as it can be and has the least room.
@@ -47,8 +113,8 @@ test "every deal has room for all its labels, whichever way each rod tilts as fa
   for ways in 0..1 << rod_count {
     tilts =
       List.filled_by(rod_count, rod => Tilt(if ((ways >> rod) & 1) == 0 { -100 } else { 100 }))
-    _ = expect_labeled(puzzle.whole, hung, tilts, (80, 17))
-    _ = expect_labeled(puzzle.whole, hung, tilts, smallest_size(puzzle.whole))
+    expect_labeled(puzzle.whole, hung, tilts, (80, 17))
+    expect_labeled(puzzle.whole, hung, tilts, smallest_size(puzzle.whole))
   }
 }
 
@@ -65,5 +131,5 @@ test "the labels are true and hide nothing, with any weights, at any tilt and on
 ) {
   set_time_limit(120s)
   puzzle = make_puzzle(level, deal)
-  _ = expect_labeled(puzzle.whole, weights[..puzzle.solution.size], tilts, (columns, rows))
+  expect_labeled(puzzle.whole, weights[..puzzle.solution.size], tilts, (columns, rows))
 }

@@ -15,8 +15,9 @@ pub data SeenRod {
   label: SeenLabel?,
 }
 
-// `place` is how many columns right of the rod's ● the w is, and how many rows above it.
-pub data SeenLabel { total: Int, place: (Int, Int) }
+// `place` is how many columns right of the rod's ● the w is, and how many rows above it. A stacked
+// label has its number beneath the word.
+pub data SeenLabel { total: Int, place: (Int, Int), is_stacked: Bool }
 
 // Each of `rods` comes just before those that hang beneath it.
 pub data SeenMobile { whole: Load, hung: List<Weight?>, rods: List<SeenRod> }
@@ -50,7 +51,7 @@ fn cells_of(runs: [tui.Run]) -> List<Cell> {
 }
 
 // A label that begins at `column` and `row`, and is beside the string in `string_column`.
-data Label { total: Int, column: Int, row: Int, string_column: Int }
+data Label { total: Int, column: Int, row: Int, string_column: Int, is_stacked: Bool }
 
 type Reader {
   cells: List<List<Cell>>,
@@ -115,7 +116,7 @@ fn Reader.read_label(edit self, column: Int, row: Int) -> Label {
 
   @cover(row, min(column, blank), max(column + 6, blank + 1))
   @cover(number_row, min(column, blank), end)
-  Label { total, column, row, string_column }
+  Label { total, column, row, string_column, is_stacked: not is_one_row }
 }
 
 fn Reader.cover(edit self, row: Int, start: Int, end: Int) {
@@ -128,7 +129,7 @@ fn Reader.label_of(self, column: Int, row: Int) -> SeenLabel? {
   while @at(column, above) == '│' {
     if @labels.first_where(label => label.string_column == column and label.row == above)
         is some(label) {
-      return SeenLabel { total: label.total, place: (label.column - column, row - above) }
+      return SeenLabel { total: label.total, place: (label.column - column, row - above), is_stacked: label.is_stacked }
     }
 
     above -= 1
