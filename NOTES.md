@@ -1,13 +1,5 @@
 # Notes
 
-## Open question
-**Where should a "weighs" label go when its place is taken?** The ticket puts it just above the ●, to
-the right of the string. When a rod's left side dips, its right arm often lifts a mark into that
-place. A neighbor's weight or string can be there too, and the window's edge can cut "weighs 12" to
-"weighs 1". Rules 7 and 13 come first, so in just those cases the label moves, as "Labels" says
-below. It can change sides in mid-swing. Would you rather it stayed on the left whenever that side
-dips? It would move less often, but would leave the ticket's place even when that's free.
-
 ## Rules that must always hold
 1. A rod dips toward the side with more weight times distance, counting everything beneath it.
 2. A rod looks level only when it truly balances, and one that balances comes to rest level.
@@ -25,6 +17,8 @@ dips? It would move less often, but would leave the ticket's place even when tha
 14. Turning the help on or off moves no rod, hook or weight.
 15. Whenever a told move is on the screen, doing just what it says makes that move, whatever is picked.
 16. With 16 colors, nothing is ever drawn in a color outside README.md's list.
+17. Every label appears, and is nearer to its own string than to any other in its row, if any of its
+    places allows that.
 
 ## Other rules
 - Hanging a weight on a full hook sends the one that was there back to the tray.
@@ -68,9 +62,11 @@ dips? It would move less often, but would leave the ticket's place even when tha
   It travels with the rod, changes as soon as the hung weights do, and stays through the celebration.
 - It may lie over confetti, or the dots of a tilted rod. It never covers a mark, a hook, a weight, a
   string or another label, runs off the window, or touches a mark, which would read as another digit.
+- Nor will a place do if another string is in either of the two columns just past the label's far end.
 - If its place won't do, it goes to the left of the string, and then tries the next two rows up, right
-  before left. It doesn't go on the left where it would seem to belong to another string. Failing all
-  those, it's on the right in two rows, with "weighs" above the number.
+  before left. Its last place is on the right in two rows, with "weighs" above the number.
+- If none will do, it takes the first place on the right whose only fault is a string past its end.
+- It takes its usual place whenever that will do, even if it then moves several times in a swing.
 
 ### Tips
 - T gives a nudge, another T tells the move, and further Ts repeat it, whatever other keys come

@@ -30,7 +30,8 @@ times distance. There are twelve levels, from one rod to five.
           H help  T tip  U undo  Tab rod  R restart  N new  + - level  Q quit
 
 The help, H, shows the multiplication for the selected rod, and labels each lower rod with the total
-that hangs from its string. A label moves aside where it would hide a mark, a hook or a weight.
+that hangs from its string. A label moves aside where it would hide a mark, a hook or a weight, or
+seem to belong to another string.
 
 A child who is stuck can press T for a nudge, and again to be told the move. U steps back. Winning a
 puzzle in which a move was told earns a small star, ✦, and any other win earns ★.
@@ -131,11 +132,12 @@ versions of the rules that share no logic with the program.
 - That the help's sums, verdict and colors are those of the rod that has the brackets.
 - That a terminal with 16 colors is sent only those in the list, through a whole win and in random
   play, and that the rods' colors still differ there.
-- That each label on the screen is there, is true and is in its usual place whenever that's free,
-  and that the help moves nothing and hides no mark, hook, weight or string. Every branching deal is
-  tried with the widest labels at the steepest tilts, at 80 by 24 and in the smallest window that it
-  fits. One deal of each branching level is read in every frame of its swings. Other weights, tilts
-  and sizes are sampled.
+- That each label on the screen is there, is true, and is in the first of its places that's free and
+  nearer to its own string than to any other, and that the help moves nothing and hides no mark, hook,
+  weight or string. Every branching deal is tried with the widest labels at the steepest tilts, at 80
+  by 24 and in the smallest window that it fits. One deal of each branching level is read in every
+  frame of its swings, for all of that but the choice of place. Other weights, tilts and sizes are
+  sampled.
 - Each tip's move, rod and words. They're followed to a win in all 600 deals, from every position in
   levels 2 and 4, and from random positions.
 - That pressing the keys that a told move names makes that move, whatever has been picked since. It's

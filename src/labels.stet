@@ -69,19 +69,26 @@ pub fn draw(edit frame: Frame, pivots: [Pivot], rod_totals: [Int?]) {
 
   var space = Space.of(frame), is_placed = List.filled(pivots.size, false)
 
-  // Every label tries one place before any tries the next, so none loses its own to one that moved.
-  for place in places {
-    for at, pivot in pivots {
-      if is_placed[at] { continue }
-      total = rod_totals[at] else continue
-      strips = place.strips(pivot, total)
-      if not strips.all(strip => space.has_room(strip)) { continue }
-      if place is :left(_) and space.follows_string(strips[0]) { continue }
+  // A label settles for a place near another string only once it has tried them all.
+  for may_settle in [false, true] {
+    // Every label tries one place before any tries the next, so none loses its own to one that
+    // moved.
+    for place in places {
+      for at, pivot in pivots {
+        if is_placed[at] { continue }
+        total = rod_totals[at] else continue
+        strips = place.strips(pivot, total)
+        if not strips.all(strip => space.has_room(strip)) { continue }
 
-      is_placed[at] = true
-      for strip in strips {
-        space.fill(strip)
-        frame.put(strip.column, strip.row, strip.text, palette.plain)
+        // Words just to the right of a string read as its label, so the left is never settled for.
+        is_unclear = strips.any(strip => space.ends_near_string(strip, place))
+        if is_unclear and (place is :left(_) or not may_settle) { continue }
+
+        is_placed[at] = true
+        for strip in strips {
+          space.fill(strip)
+          frame.put(strip.column, strip.row, strip.text, palette.plain)
+        }
       }
     }
   }
@@ -122,9 +129,10 @@ fn Space.has_room(self, strip: Strip) -> Bool {
   @at(strip.column - 1, strip.row) != :writing and @at(strip.end(), strip.row) != :writing
 }
 
-// Words just to the right of a string read as that string's label.
-fn Space.follows_string(self, strip: Strip) -> Bool {
-  [1, 2].any(back => @at(strip.column - back, strip.row) == :string)
+// A string in the two columns past a label's far end is as near to it as its own.
+fn Space.ends_near_string(self, strip: Strip, place: Place) -> Bool {
+  first = if place is :left(_) { strip.column - 2 } else { strip.end() }
+  [first, first + 1].any(column => @at(column, strip.row) == :string)
 }
 
 fn Space.fill(edit self, strip: Strip) {

@@ -133,3 +133,42 @@ test "the labels are true and hide nothing, with any weights, at any tilt and on
   puzzle = make_puzzle(level, deal)
   expect_labeled(puzzle.whole, weights[..puzzle.solution.size], tilts, (columns, rows))
 }
+
+// Returns a picture that was made by hand, with a label on the rod whose ● is in its last row.
+fn labeled(picture: Str) -> Text {
+  lines = picture.lines()
+  var frame = Frame.new((30, lines.size))
+  for row, line in lines { frame.put(0, row, line, palette.plain) }
+  column = lines[lines.size - 1].char_list().find('●') else panic("there's no rod")
+  draw(edit frame, [Pivot { column, row: lines.size - 1 }], [5])
+  frame.text().trim_end()
+}
+
+// No puzzle has been found to be as crowded as these.
+test "a label takes two rows before it sits between two strings" {
+  before = """
+    │          │
+    │          │
+    ●
+    """
+  expect labeled(before) == """
+    │ weighs   │
+    │ 5        │
+    ●
+    """
+}
+
+test "a label with no clear place takes the first that's free on the right" {
+  before = """
+    │          │          │
+    │          │          │
+    │          │ 2        │
+               ●
+    """
+  expect labeled(before) == """
+    │          │          │
+    │          │ weighs 5 │
+    │          │ 2        │
+               ●
+    """
+}

@@ -129,7 +129,11 @@ fn Reader.label_of(self, column: Int, row: Int) -> SeenLabel? {
   while @at(column, above) == '│' {
     if @labels.first_where(label => label.string_column == column and label.row == above)
         is some(label) {
-      return SeenLabel { total: label.total, place: (label.column - column, row - above), is_stacked: label.is_stacked }
+      return SeenLabel {
+        total: label.total,
+        place: (label.column - column, row - above),
+        is_stacked: label.is_stacked,
+      }
     }
 
     above -= 1
