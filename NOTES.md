@@ -25,8 +25,8 @@
 - Some puzzles have more hooks than weights, and those hooks may stay empty.
 - A level rod is a solid bar, and a tilted one is dotted.
 - A bare rod balances, and hangs level.
-- A rod dips by proportion: the greater the heavier side's share of its weight times distance, the
-  more it dips. So 1 against nothing dips further than 9 against 1.
+- In the same puzzle and window, a rod at rest never dips less when its heavier side has a greater
+  share of its weight times distance. Close shares may look alike.
 - A rod may swing. It takes up to a fifth of a second to get over to its heavier side, and then
   bounces on that side only. One that has just balanced may rock both ways, for 1.3 seconds.
 - If a rod could rise to meet the one above it, all the rods tilt less.

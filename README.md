@@ -122,6 +122,8 @@ versions of the rules that share no logic with the program.
 - That each rod on the screen is down on its heavier side within a fifth of a second of a move, and
   looks level only if it balances. This is tried at every level, and in random play. It takes
   longer on a terminal that can't keep up with 20 frames a second.
+- That a rod at rest on the screen never dips less when its heavier side has a greater share. This is
+  measured at every level in two windows, and in random puzzles, windows and positions.
 - That no mark, hook or weight is hidden. Every deal is tried at the steepest tilts, at 80 by 24, in
   the smallest window that it fits, and at the heights where its rods come closest, up to 52 rows.
   Other tilts and sizes are sampled.

@@ -20,8 +20,8 @@ pub fn labels_due(rods: [Rod], hung: [Weight?]) -> List<Int?> {
   due
 }
 
-// Returns the side with more weight times distance, counting everything that hangs beneath it.
-pub fn heavier_side(rod: Rod, hung: [Weight?]) -> Side? {
+// Returns the weight times distance on the left and on the right, counting everything beneath.
+fn side_totals(rod: Rod, hung: [Weight?]) -> (Int, Int) {
   var left = 0, right = 0
   for arm in rod.arms {
     for weight in weights_on(arm.load, hung) {
@@ -29,7 +29,18 @@ pub fn heavier_side(rod: Rod, hung: [Weight?]) -> Side? {
     }
   }
 
+  (left, right)
+}
+
+pub fn heavier_side(rod: Rod, hung: [Weight?]) -> Side? {
+  (left, right) = side_totals(rod, hung)
   if left > right { :left } else if left < right { :right } else { none }
+}
+
+// Returns whether the rod's heavier side has a greater share with `hung` than it has with `other`.
+pub fn has_greater_share(rod: Rod, hung: [Weight?], other: [Weight?]) -> Bool {
+  ((left, right), (other_left, other_right)) = (side_totals(rod, hung), side_totals(rod, other))
+  max(left, right) * (other_left + other_right) > max(other_left, other_right) * (left + right)
 }
 
 // Returns the multiplication on one side of a rod, as README.md shows it.

@@ -5,11 +5,13 @@
 import extra/tui { Color, Frame, Style }
 import ./mobile { Arm, Load, Rod, Side, Weight }
 
-// `dip` is the side that's down, or none if the rod looks level. `colors` has the color of its
-// bar on the left, and on the right.
+// `dip` is the side that's down, or none if the rod looks level, and `drop` is how many dots lower
+// that end of its bar is than the other. `colors` has the bar's color on the left, and on the
+// right.
 pub data SeenRod {
   rod: Rod,
   dip: Side?,
+  drop: Int,
   is_selected: Bool,
   colors: (Color, Color),
   label: SeenLabel?,
@@ -180,6 +182,7 @@ fn Reader.read_rod(edit self, column: Int, row: Int) -> (Load, List<SeenRod>) {
   seen = SeenRod {
     rod: Rod { arms },
     dip: dip_of(left, row, right),
+    drop: (@end_depth(left, -1) - @end_depth(right, 1)).abs(),
     is_selected: @at(column - 1, row) == '[' and @at(column + 1, row) == ']',
     colors: (left.color(), right.color()),
     label: @label_of(column, row),
@@ -191,7 +194,7 @@ fn Reader.read_rod(edit self, column: Int, row: Int) -> (Load, List<SeenRod>) {
 data Place { mark: Int, column: Int, row: Int }
 
 // A cell of the bar between a rod's marks.
-data Stroke { cell: Cell, row: Int }
+data Stroke { cell: Cell, column: Int, row: Int }
 
 // One side of a rod, from its string outward.
 data Half { marks: List<Place> = [], strokes: List<Stroke> = [] }
@@ -219,7 +222,7 @@ fn Reader.read_half(self, string_column: Int, string_row: Int, step: Int) -> Hal
       half.strokes.append(replace(edit since_mark, []))
     } else {
       row = near.first_where(other => is_bar(@at(column, other))) else return half
-      since_mark.push(Stroke { cell: @cells[row][column], row })
+      since_mark.push(Stroke { cell: @cells[row][column], column, row })
     }
   }
 }
@@ -227,10 +230,28 @@ fn Reader.read_half(self, string_column: Int, string_row: Int, step: Int) -> Hal
 // Unicode's numbers for a Braille character's left and right dots, from the top down.
 const dot_numbers: [[Int; 4]; 2] = [[1, 2, 3, 7], [4, 5, 6, 8]]
 
+fn has_dot(char: Char, number: Int) -> Bool {
+  char is '⠁'..='⣿' and ((Int(char) >> (number - 1)) & 1) == 1
+}
+
+// Returns how many dots down the screen the top edge of a bar is, at the outer end of this half.
+// The bar is two dots thick, so that edge can be in the row above the stroke, or in the row below.
+fn Reader.end_depth(self, half: Half, step: Int) -> Int {
+  stroke = half.strokes[half.strokes.size - 1]
+  if stroke.cell.char == '━' { return 4 * stroke.row }
+
+  numbers = dot_numbers[if step < 0 { 0 } else { 1 }]
+  for depth in 4 * stroke.row - 2..=4 * stroke.row + 4 {
+    if has_dot(@at(stroke.column, depth.floor_div(4)), numbers[depth.floor_mod(4)]) { return depth }
+  }
+
+  panic("the end of the bar is hidden")
+}
+
 // Returns how many dots down the screen a dotted stroke's top edge is, at its left and its right.
 fn Stroke.depths(self) -> List<Int> {
   dot_numbers.filter_map(numbers => {
-    down = try numbers.find_where(number => ((Int(@cell.char) >> (number - 1)) & 1) == 1)
+    down = try numbers.find_where(number => has_dot(@cell.char, number))
     4 * @row + down
   })
 }

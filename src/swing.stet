@@ -19,7 +19,8 @@ const still_to_go: [Tilt; 26] = [
 
 pub const swing_frames = still_to_go.size
 
-// The greater the heavier side's share of the pull, the more a rod dips.
+// The greater the heavier side's share of the pull, the more a rod tilts. The screen may not have
+// the room to tell close shares apart.
 fn resting_tilt(rod: Rod, hung: [Weight?]) -> Tilt {
   claim result.sign() == turning(rod, hung).sign()
   claim result == 0 or result.abs() >= least_rest

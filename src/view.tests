@@ -2,8 +2,8 @@
 import ./levels { Deal, Level, level_count }
 import ./mobile { Side, Weight }
 import ./model { Model }
-import ./plain { heavier_side, labels_due, multiplication }
-import ./reading { SeenMobile, read_mobile }
+import ./plain { has_greater_share, heavier_side, labels_due, multiplication }
+import ./reading { SeenMobile, SeenRod, read_mobile }
 
 type Player { app: App, session: ui.Session, color_support: ColorSupport = :ansi256 }
 
@@ -155,6 +155,76 @@ test "each rod is shown at its own tilt, which counts the weights on the rods be
     _ = player.wait()
     expect player.dips() == dips
   }
+}
+
+// Returns the mobile once it's at rest after these keys.
+fn Player.mobile_after(edit self, typed: Str) -> SeenMobile {
+  _ = @press(typed)
+  while @app.is_animating() { @app.next_frame() }
+  @mobile()
+}
+
+// This puzzle of level 8 has a tray of 1, 3, 4 and 8, and A and B hang from its lowest rod.
+fn lowest_of_stairs(typed: Str, size: (Int, Int)) -> SeenRod {
+  var player = Player(7, 0, size)
+  player.mobile_after(typed).rods[2]
+}
+
+test "close shares may look alike in a small window, and differ in a larger one" {
+  for keys in ["3b", "3b1a"] { expect lowest_of_stairs(keys, (80, 24)).dip == :right }
+  expect lowest_of_stairs("3b", (80, 24)).drop == lowest_of_stairs("3b1a", (80, 24)).drop
+  expect lowest_of_stairs("1a", (80, 24)).drop == lowest_of_stairs("3b1a", (80, 24)).drop
+  expect lowest_of_stairs("3b", (120, 40)).drop > lowest_of_stairs("3b1a", (120, 40)).drop
+}
+
+// Compares each rod on the screen after each of these moves with itself after each of the others.
+fn Player.expect_dips_in_order(edit self, moves: [Text]) {
+  mobiles = moves.map(keys => @mobile_after(keys))
+  for mobile in mobiles {
+    for other in mobiles {
+      for at, seen in mobile.rods {
+        if has_greater_share(seen.rod, mobile.hung, other.hung) {
+          expect seen.drop >= other.rods[at].drop
+        }
+      }
+    }
+  }
+}
+
+test "at every level, a rod at rest never dips less for a greater share" {
+  set_time_limit(120s)
+  var player = Player(each(0..level_count), size: each((80, 24), (120, 40)))
+  weights = player.app.game.puzzle.weights()
+  hook_count = player.app.game.hung.size
+
+  // This fills the hooks in the tray's order, starting from each hook in turn.
+  var moves = List<Text>()
+  for start in 0..hook_count {
+    moves.push("r")
+    for at, weight in weights {
+      moves.push("{weight}{picture.hook_letter((start + at) % hook_count)}")
+    }
+  }
+
+  player.expect_dips_in_order(moves)
+}
+
+type Columns = Int where 75 <= it <= 160
+type Rows = Int where 24 <= it <= 60
+
+test "a rod at rest never dips less for a greater share, in any puzzle and window" (
+  level: Level,
+  deal: Deal,
+  columns: Columns,
+  rows: Rows,
+  moves: [(Slot, Slot); 12],
+) {
+  set_time_limit(120s)
+  var player = Player(level, deal, (columns, rows))
+  (weights, hook_count) = (player.app.game.puzzle.weights(), player.app.game.hung.size)
+  player.expect_dips_in_order(moves.map(((slot, hook)) => {
+    "{weights[slot % weights.size]}{picture.hook_letter(hook % hook_count)}"
+  }))
 }
 
 test "a move in mid-swing doesn't make the rod jump" {
