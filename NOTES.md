@@ -29,6 +29,7 @@
   share of its weight times distance. Close shares may look alike.
 - A rod may swing. It takes up to a fifth of a second to get over to its heavier side, and then
   bounces on that side only. One that has just balanced may rock both ways, for 1.3 seconds.
+- A swing may lag on a slow terminal.
 - If a rod could rise to meet the one above it, all the rods tilt less.
 - Using a hook's letter selects the rod that it hangs from.
 - Tab goes down each branch in turn, from left to right, and then back to the top rod.
@@ -97,6 +98,7 @@
 - A level's star is earned by winning any of its puzzles. Nothing is saved, so stars last one run.
 - A puzzle is helped from its first told move until a different puzzle of that level is dealt. R, U,
   and leaving the level and coming back to the same puzzle don't clear that. Nudges, H and U are free.
+- So a helped puzzle that comes around again by N is fresh, and can earn ★.
 - Two puzzles are the same if they have the same mobile and the same tray.
 - Winning a helped puzzle earns ✦, and says "You balanced it with a tip!" Any other win earns ★,
   which replaces a ✦. "You have every star!" needs twelve ★, and an unhelped win.

@@ -704,6 +704,13 @@ test "coming back to a different puzzle clears the help for good" {
   expect player.hear(player.solution_keys()).contains("You balanced it!") and player.star() == '★'
 }
 
+test "a helped puzzle that comes around again by N can earn a full star" {
+  var player = Player(0)
+  _ = player.press("ttn")
+  while player.app.game.puzzle != levels.make_puzzle(0, 0) { _ = player.press("n") }
+  expect player.hear("3a1b").starts_with("You balanced it!") and player.star() == '★'
+}
+
 test "having every star takes twelve full ones, and an unhelped win" {
   var player = Player(0)
   _ = player.press("tt3a1b")
