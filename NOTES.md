@@ -98,7 +98,7 @@
 - A level's star is earned by winning any of its puzzles. Nothing is saved, so stars last one run.
 - A puzzle is helped from its first told move until a different puzzle of that level is dealt. R, U,
   and leaving the level and coming back to the same puzzle don't clear that. Nudges, H and U are free.
-- So a helped puzzle that comes around again by N is fresh, and can earn ★.
+- A puzzle that comes around again by N is no longer helped, and can earn ★.
 - Two puzzles are the same if they have the same mobile and the same tray.
 - Winning a helped puzzle earns ✦, and says "You balanced it with a tip!" Any other win earns ★,
   which replaces a ✦. "You have every star!" needs twelve ★, and an unhelped win.

@@ -1,4 +1,5 @@
 # Reviews
+The owner has answered every question of the two reviews of 2027-01-06. NOTES.md has the rules.
 
 ## 2027-01-06, of c9e6463
 **No bug found.**
