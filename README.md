@@ -2,7 +2,8 @@
 
 A puzzle for children. Hang all the numbered weights from the tray so that every rod is level. The
 numbers along a rod are distances from its string, and a rod dips toward the side with more weight
-times distance. There are twelve levels, from one rod to five.
+times distance. There are twelve levels, from one rod to five. Some puzzles have more hooks than
+weights, and those hooks may stay empty.
 
     ━ 7. Two Wings ━━━━━━━━━━━━━━━━━━━━━━┯━━━━━━━━━━━━━━━━ ☆ ☆ ☆ ☆ ☆ ☆ ☆ ☆ ☆ ☆ ☆ ☆ ━
                                          │
@@ -34,7 +35,8 @@ that hangs from its string. A label moves aside where it would hide a mark, a ho
 seem to belong to another string.
 
 A child who is stuck can press T for a nudge, and again to be told the move. U steps back. Winning a
-puzzle in which a move was told earns a small star, ✦, and any other win earns ★.
+puzzle in which a move was told earns a small star, ✦, and any other win earns ★. Nothing is saved,
+so stars last one run.
 
 ## Running it
 
