@@ -1,5 +1,5 @@
 import ./mobile { Rod }
-import ./samples { branching, hook_at }
+import ./helpers/samples { branching, hook_at }
 
 fn branching_game() -> Game {
   Game.new(Puzzle.of(branching(), [2, 1, 2]) else panic("it balances"))

@@ -1,5 +1,5 @@
 import ./levels { make_puzzle }
-import ./samples { branching, hook_at, seesaw }
+import ./helpers/samples { branching, hook_at, seesaw }
 
 test "each side has its own sum" {
   expect sum_text(seesaw(), :left, [3, 5]) == "3 × 2 = 6"

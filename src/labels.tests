@@ -1,9 +1,9 @@
 import ./layout { Layout }
 import ./levels { Deal, deal_count, level_count, make_puzzle }
 import ./picture { Picture }
-import ./plain { labels_due }
-import ./reading { SeenLabel, may_be_covered, read_mobile }
-import ./samples { smallest_size }
+import ./helpers/plain { labels_due }
+import ./helpers/reading { SeenLabel, may_be_covered, read_mobile }
+import ./helpers/samples { smallest_size }
 import ./swing { Tilt }
 
 // A row of a label's words, without the blank beside the string.

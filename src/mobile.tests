@@ -1,4 +1,4 @@
-import ./samples { branching, hook_at, seesaw }
+import ./helpers/samples { branching, hook_at, seesaw }
 
 test "a rod dips toward more weight times distance, and not just more weight" {
   expect seesaw().heavy_side([3, 5]) == :left

@@ -1,6 +1,6 @@
 import ./levels { deal_count, level_count, make_puzzle }
-import ./reading { read_mobile }
-import ./samples { branching, smallest_size }
+import ./helpers/reading { read_mobile }
+import ./helpers/samples { branching, smallest_size }
 
 fn drawn(whole: Load, hung: [Weight?], tilts: [Tilt], size: (Int, Int)) -> Frame {
   fitted = Layout.of(whole, size.0, size.1) else panic("it doesn't fit")

@@ -1,4 +1,4 @@
-import ./samples { branching, hook_at, seesaw }
+import ./helpers/samples { branching, hook_at, seesaw }
 
 test "a puzzle's tray holds the weights of its solution, in order of size" {
   puzzle = Puzzle.of(branching(), [2, 1, 2]) else panic("it balances")

@@ -1,5 +1,5 @@
 import ./levels { deal_count, level_count, make_puzzle }
-import ./plain
+import ./helpers/plain
 
 test "a puzzle may be won in one way, or in several" {
   expect all_wins(make_puzzle(6, 24)) == [[1, 4, 2, 8]]

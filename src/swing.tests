@@ -1,4 +1,4 @@
-import ./samples { seesaw }
+import ./helpers/samples { seesaw }
 
 fn tilts(hung: [Weight?], from: Tilt) -> List<Int> {
   List.filled_by(swing_frames + 1, frame => Int(tilt_at(seesaw(), hung, from, frame)))

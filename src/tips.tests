@@ -1,5 +1,5 @@
 import ./levels { Deal, Level, deal_count, level_count, make_puzzle }
-import ./plain
+import ./helpers/plain
 
 // Does just what the tips say. Each has to be the one that the plain rules give.
 fn expect_tips_win(take game: Game) {

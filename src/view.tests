@@ -1,9 +1,9 @@
 // These tests play the game through its keys and its screen, with no terminal.
 import ./levels { Deal, Level, level_count }
 import ./mobile { Side, Weight }
-import ./model { Model }
-import ./plain { has_greater_share, heavier_side, labels_due, multiplication }
-import ./reading { SeenMobile, SeenRod, read_mobile }
+import ./helpers/model { Model }
+import ./helpers/plain { has_greater_share, heavier_side, labels_due, multiplication }
+import ./helpers/reading { SeenMobile, SeenRod, read_mobile }
 
 type Player { app: App, session: ui.Session, color_support: ColorSupport = :ansi256 }
 

@@ -1,5 +1,5 @@
 // The spec's rules for rods and for winning, written plainly. They share no code with the program.
-import ./mobile { Load, Rod, Side, Weight }
+import ../mobile { Load, Rod, Side, Weight }
 
 // Returns the weights that hang from a load, from left to right.
 fn weights_on(load: Load, hung: [Weight?]) -> List<Int> {

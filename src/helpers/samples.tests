@@ -1,6 +1,6 @@
 // Small mobiles for the tests, which were worked out by hand, and windows to draw them in.
-import ./layout { Layout }
-import ./mobile { Arm, Load, Mark, Rod }
+import ../layout { Layout }
+import ../mobile { Arm, Load, Mark, Rod }
 
 pub fn hook_at(mark: Mark, hook: Size) -> Arm { Arm { mark, load: :hook(hook) } }
 

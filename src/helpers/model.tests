@@ -1,6 +1,6 @@
 // A plain version of the game, written from README.md's table of keys and from NOTES.md.
-import ./levels { level_count }
-import ./mobile { Load, Weight }
+import ../levels { level_count }
+import ../mobile { Load, Weight }
 import ./plain { heavier_side, tip_for, ways_to_win }
 import ./reading { SeenMobile }
 

@@ -3,7 +3,7 @@
 // It's told nothing about the puzzle, and uses none of the code that draws it. A test fails here if
 // a mark, a hook or a weight can't be made out.
 import extra/tui { Color, Frame, Style }
-import ./mobile { Arm, Load, Rod, Side, Weight }
+import ../mobile { Arm, Load, Rod, Side, Weight }
 
 // `dip` is the side that's down, or none if the rod looks level, and `drop` is how many dots lower
 // that end of its bar is than the other. `colors` has the bar's color on the left, and on the
