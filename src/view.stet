@@ -46,7 +46,7 @@ fn fit(app: App, columns: Int, rows: Int) -> Layout? {
   Layout.of(app.game.puzzle.whole, columns, rows - desk_rows - 1)
 }
 
-fn draw(edit frame: Frame, app: App) {
+pub fn draw(edit frame: Frame, app: App) {
   // Whatever rod is drawn, its line slopes as the weights that are hanging say that it should.
   claim before Picture.draw_rod(_, _, rod, line, _) {
     swing.is_true_tilt(line.fall, rod, app.game.hung, app.frame)

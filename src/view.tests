@@ -2,92 +2,12 @@
 import ./levels { Deal, Level, level_count }
 import ./mobile { Side, Weight }
 import ./helpers/model { Model }
-import ./helpers/plain { has_greater_share, heavier_side, labels_due, multiplication }
-import ./helpers/reading { SeenMobile, SeenRod, read_mobile }
-
-type Player { app: App, session: ui.Session, color_support: ColorSupport = :ansi256 }
-
-fn Player.new(level: Level, deal: Deal = 0, size: (Int, Int) = (80, 24)) -> Player {
-  Player { app: App.new(level, deal), session: ui.Session.new(size) }
-}
-
-fn Player.render(edit self) -> Frame {
-  @session.render((edit provider) => with ui.View = edit provider {
-    show(edit @app, @color_support)
-  })
-}
-
-fn Player.look(edit self) -> Text { @render().text() }
-
-// The mobile is between the ceiling and the help. This expects the help to add only labels to it.
-fn Player.mobile(edit self) -> SeenMobile {
-  frame = @render()
-  if not @app.shows_help { return read_mobile(frame, 1, frame.rows - 6) }
-
-  var unhelped = copy @app, bare = Frame.new((frame.columns, frame.rows))
-  unhelped.shows_help = false
-  draw(edit bare, unhelped)
-  read_mobile(frame, 1, frame.rows - 6, bare)
-}
-
-// Returns the side of each rod that's down on the screen.
-fn Player.dips(edit self) -> List<Side?> { @mobile().rods.map(seen => seen.dip) }
-
-// Returns the screen just after these keys.
-fn Player.press(edit self, typed: Str) -> Text {
-  @session.send_keys(typed, uses_alt: false)
-  @look()
-}
-
-// Returns the screen once everything has stopped moving.
-fn Player.wait(edit self) -> Text {
-  while @session.next_timeout() is some(timeout) {
-    @session.advance(timeout)
-    _ = @look()
-  }
-
-  @look()
-}
-
-// These expect what NOTES.md says of the rods, and judge by nothing but what's on the screen.
-fn Player.expect_no_false_level(edit self) {
-  mobile = @mobile()
-  for seen in mobile.rods {
-    expect seen.dip is not none or heavier_side(seen.rod, mobile.hung) is none
-  }
-}
-
-fn Player.expect_true_dips_soon(edit self) {
-  for _ in 0..20 {
-    @expect_no_false_level()
-    @session.advance(10ms)
-  }
-
-  mobile = @mobile()
-  for seen in mobile.rods {
-    if heavier_side(seen.rod, mobile.hung) is some(side) { expect seen.dip == side }
-  }
-}
-
-fn Player.expect_true_dips_at_rest(edit self) {
-  _ = @wait()
-  mobile = @mobile()
-  for seen in mobile.rods { expect seen.dip == heavier_side(seen.rod, mobile.hung) }
-}
-
-fn tray(screen: Str) -> Text {
-  lines = screen.lines()
-  lines[lines.size - 3].trim().replace(" ", "")
-}
-
-fn prompt_row(screen: Str) -> Text {
-  lines = screen.lines()
-  lines[lines.size - 5].trim()
-}
-
-fn keys_row(screen: Str) -> Text {
-  lines = screen.lines()
-  lines[lines.size - 1].trim()
+import ./helpers/plain { has_greater_share }
+import ./helpers/player { Player, Verdict }
+import ./helpers/reading { SeenMobile, SeenRod }
+import ./helpers/screen {
+  air_rows, banner_top, help_row, keys_row, prompt_row, read_ceiling, read_top, tip_on, tray,
+  weights_in,
 }
 
 // The first level's first deal has a 1 and a 3, and hooks at 1 on the left and 3 on the right.
@@ -292,12 +212,6 @@ test "a small window asks for room, and the game goes on when it has it" {
 // This puzzle of level 7 has a tray of 1, 2, 4 and 8, and a rod on each side of the top one.
 fn wings() -> Player { Player(6, 24) }
 
-// Returns the screen in a window of this size.
-fn Player.resize(edit self, size: (Int, Int)) -> Text {
-  @session.resize(size)
-  @look()
-}
-
 test "keys that are tapped in a small window leave a child's work as it was" {
   var player = wings()
   _ = player.press("1a4b2")
@@ -381,16 +295,6 @@ test "a mobile whose string is far to the right still hangs from the ceiling" {
   lines = player.look().lines()
   expect lines[0].char_list().find('┯') == 55 and lines[1].char_list().find('│') == 55
   expect lines[0].contains(" 7. Two Wings ") and lines[0].count("☆") == 12
-}
-
-// Returns the keys that solve the puzzle on the screen.
-fn Player.solution_keys(self) -> Text {
-  var typed = ""
-  for hook, entry in @app.game.puzzle.solution {
-    if entry is some(weight) { typed.add("{weight}{picture.hook_letter(hook)}") }
-  }
-
-  typed
 }
 
 test "at every level, the rods dip truly within a fifth of a second of each move, and at rest" {
@@ -519,9 +423,6 @@ test "U steps out of a win, and back into one" {
   expect player.press("\r").contains("8. Staircase")
 }
 
-// Returns the prompt just after these keys.
-fn Player.hear(edit self, typed: Str) -> Text { prompt_row(@press(typed)) }
-
 test "T leads out of a dead end, with a nudge and then the move" {
   var player = wings()
   _ = player.press("2a8b")
@@ -636,12 +537,6 @@ test "T and U do nothing in a small window" {
   expect player.press("4b2c8d").count("★") == 1
 }
 
-// Returns the star of the level that's showing.
-fn Player.star(edit self) -> Char {
-  (number, stars) = read_top(@look())
-  stars[number - 1]
-}
-
 const helped_praise = "You balanced it with a tip! Press Enter for the next puzzle."
 
 test "a full star outlasts U and a helped win" {
@@ -724,11 +619,6 @@ test "having every star takes twelve full ones, and an unhelped win" {
   expect player.hear("rttu") == helped_praise and player.look().count("★") == level_count
 }
 
-fn help_row(screen: Str) -> Text {
-  lines = screen.lines()
-  lines[lines.size - 6].trim()
-}
-
 test "the help key shows and hides the sums, which follow each move" {
   var player = Player(0)
   key = each("h", "H", "?")
@@ -764,47 +654,6 @@ test "Tab, Right and Down go to the next rod, and Shift-Tab, Left and Up to the 
     _ = player.press(key)
     expect player.read_screen().selected_rod == rod
   }
-}
-
-table Verdict | sign: Str | words: Str {
-  left_dips   | ">"       | "The left side has more weight × distance, so it dips."
-  right_dips  | "<"       | "The right side has more weight × distance, so it dips."
-  level       | "="       | "Both sides have the same weight × distance, so this rod is level."
-}
-
-// Expects the help to be right for the rod that has the brackets, going by what's on the screen.
-// That includes every rod's label. Returns the verdict that's due, though another prompt may be
-// showing in its place.
-fn Player.expect_true_help(edit self) -> Verdict {
-  mobile = @mobile()
-  expect mobile.rods.map(seen => seen.label?.total)
-    == labels_due(mobile.rods.map(seen => seen.rod), mobile.hung)
-
-  [selected] = mobile.rods.filter(seen => seen.is_selected) else panic("one rod is selected")
-  verdict: Verdict = match heavier_side(selected.rod, mobile.hung) {
-    some(:left) => :left_dips
-    some(:right) => :right_dips
-    none => :level
-  }
-
-  frame = @render()
-  [left, sign, right] = frame.runs()[frame.rows - 6].filter(run => not run.text.is_blank())
-    else panic("the help has two sums and a sign")
-  expect left.text.trim() == "Left: {multiplication(selected.rod, :left, mobile.hung)}"
-  expect right.text.trim() == "Right: {multiplication(selected.rod, :right, mobile.hung)}"
-  expect sign.text.trim() == verdict.sign
-  for other in Verdict.all {
-    expect other == verdict or not frame.text().contains(other.words)
-  }
-
-  // Each side of that rod has the color of its own sum, and no other rod has either.
-  colors = [left.style.color, right.style.color]
-  expect selected.colors == (colors[0], colors[1]) and colors[0] != colors[1]
-  for seen in mobile.rods {
-    expect seen.is_selected or not (colors.has(seen.colors.0) or colors.has(seen.colors.1))
-  }
-
-  verdict
 }
 
 test "the help names the side that dips, or says that the rod is level" {
@@ -939,12 +788,6 @@ test "the labels cost no star, and stay through the celebration" {
   expect player.labels() == [none, 5, 10]
 }
 
-// Returns the rows between the ceiling and the help, with nothing at their ends.
-fn air_rows(screen: Str) -> List<Text> {
-  lines = screen.lines()
-  lines[1..lines.size - 6].map(line => Text(line.trim_end()))
-}
-
 test "H shows and hides a label, and moves nothing" {
   var player = wings()
   expect player.labels_after("1a4b") == [none, none, none]
@@ -1047,8 +890,6 @@ test "a label keeps its place beside the string in a larger window" {
   expect player.labels_after("") == [none, 5, none]
 }
 
-const banner_top = "█▀▀▄ ▄▀▀▄ █    ▄▀▀▄"
-
 test "a win brings a banner and confetti, which clears away" {
   var player = Player(0)
   expect player.press("3a1b").contains(banner_top)
@@ -1147,31 +988,6 @@ test "whatever is pressed, each weight is on the screen once, and the rods and t
   expect mobile.whole == player.app.game.puzzle.whole and mobile.hung == player.app.game.hung
 }
 
-fn weights_in(text: Str) -> List<Weight> {
-  text.char_list().filter_map(char => Weight.of(try char.to_digit(10)))
-}
-
-// Returns the level's number and the stars. The ceiling has to have the ┯ in this column, the
-// level's whole title and then every star, and nothing else.
-fn read_ceiling(ceiling: Str, string_column: Int) -> (Int, [Char; level_count]) {
-  expect ceiling.count("┯") == 1 and ceiling.char_list().find('┯') == string_column
-
-  labels = ceiling.replace("┯", "━").split_text("━").filter(label => not label.is_empty()).join("━")
-  number = labels.cut('.').0.trim().to_int() else panic("the level has no number")
-  rest = labels.strip_prefix(" {number}. {levels.title(number - 1)} ") else panic("no title")
-  signs = rest.trim_prefix("━").words().list()
-  expect signs.size == level_count and signs.all(sign => sign == "★" or sign == "✦" or sign == "☆")
-
-  var stars = ['☆'; level_count]
-  for level, sign in signs { stars[level] = sign.char_list()[0] }
-  (number, stars)
-}
-
-fn read_top(screen: Str) -> (Int, [Char; level_count]) {
-  lines = screen.lines()
-  read_ceiling(lines[0], lines[1].char_list().find('│') else panic("there's no top string"))
-}
-
 fn only_star(level: Level) -> [Char; level_count] {
   var stars = ['☆'; level_count]
   stars[level] = '★'
@@ -1210,23 +1026,6 @@ test "the ceiling can be read wherever the string meets it" {
       draw_ceiling(edit frame, player.app, string_column)
       expect read_ceiling(frame.text().trim_end(), string_column) == (level + 1, only_star(level))
     }
-  }
-}
-
-fn Player.read_screen(edit self) -> Model {
-  (screen, mobile) = (@look(), @mobile())
-  (level, stars) = read_top(screen)
-  expect screen.contains(banner_top) or not screen.contains("Press Enter")
-
-  Model {
-    level,
-    stars,
-    hung: mobile.hung,
-    tray: weights_in(tray(screen)),
-    picked: weights_in(tray(screen).cut_text("▶").1 else "").first(),
-    selected_rod: mobile.rods.find_where(rod => rod.is_selected) else panic("no rod is selected"),
-    shows_help: not help_row(screen).is_empty(),
-    is_won: screen.contains(banner_top),
   }
 }
 
@@ -1301,15 +1100,6 @@ fn Player.press_with(edit self, edit model: Model, key: Str, window: (Int, Int) 
   if @app.notice is none { expect tip_on(@look()) == model.tip() }
   if @app.notice is none and model.is_won {
     expect @look().contains("with a tip!") == model.memory.helped.has(model.level)
-  }
-}
-
-fn tip_on(screen: Str) -> Text? {
-  said = prompt_row(screen)
-  if ["Think about", "down: press", " on "].any(words => said.contains(words)) {
-    said
-  } else {
-    none
   }
 }
 
