@@ -4,7 +4,7 @@ import ./mobile { Side, Weight }
 import ./helpers/model { Model }
 import ./helpers/plain { has_greater_share }
 import ./helpers/player { Player, Verdict }
-import ./helpers/reading { SeenMobile, SeenRod }
+import ./helpers/reading { SeenRod }
 import ./helpers/screen {
   air_rows, banner_top, help_row, keys_row, prompt_row, read_ceiling, read_top, tip_on, tray,
   weights_in,
@@ -48,14 +48,13 @@ test "the row of keys fits 72 columns, and has Tab only when there are several r
 test "a rod tips after a move, and then the screen rests" {
   var player = Player(0)
   start = player.press("3a")
-  expect player.wait() != start and player.app.tilts() == [-85]
+  expect player.settle() != start and player.app.tilts() == [-85]
 }
 
 test "a rod is shown dipping to the side with more weight times distance" {
   var player = Player(0)
   (keys, dip) = each(("3a", Side.left), ("1a", :left), ("1b", :right), ("1a3b", :right))
-  _ = player.press(keys)
-  _ = player.wait()
+  _ = player.settle(keys)
   expect player.dips() == [dip]
 }
 
@@ -71,23 +70,16 @@ test "each rod is shown at its own tilt, which counts the weights on the rods be
     ("r", [none, none]),
   ]
   for (keys, dips) in cases {
-    _ = player.press(keys)
-    _ = player.wait()
+    _ = player.settle(keys)
     expect player.dips() == dips
   }
-}
-
-// Returns the mobile once it's at rest after these keys.
-fn Player.mobile_after(edit self, typed: Str) -> SeenMobile {
-  _ = @press(typed)
-  while @app.is_animating() { @app.next_frame() }
-  @mobile()
 }
 
 // This puzzle of level 8 has a tray of 1, 3, 4 and 8, and A and B hang from its lowest rod.
 fn lowest_of_stairs(typed: Str, size: (Int, Int)) -> SeenRod {
   var player = Player(7, 0, size)
-  player.mobile_after(typed).rods[2]
+  _ = player.settle(typed)
+  player.mobile().rods[2]
 }
 
 test "close shares may look alike in a small window, and differ in a larger one" {
@@ -99,7 +91,11 @@ test "close shares may look alike in a small window, and differ in a larger one"
 
 // Compares each rod on the screen after each of these moves with itself after each of the others.
 fn Player.expect_dips_in_order(edit self, moves: [Text]) {
-  mobiles = moves.map(keys => @mobile_after(keys))
+  mobiles = moves.map(keys => {
+    _ = @settle(keys, skips_swing: true)
+    @mobile()
+  })
+
   for mobile in mobiles {
     for other in mobiles {
       for at, seen in mobile.rods {
@@ -150,7 +146,7 @@ test "a rod at rest never dips less for a greater share, in any puzzle and windo
 test "a move in mid-swing doesn't make the rod jump" {
   var player = Player(0)
   _ = player.press("3a")
-  for _ in 0..3 { player.app.next_frame() }
+  player.skip(3)
   before = player.app.tilts()
   _ = player.press("1b")
   expect player.app.tilts() == before and before == [-39]
@@ -162,7 +158,7 @@ test "a wrong arrangement is taken down, and the right one wins" {
   expect tray(player.press("b")) == "▌·▐3▌▐"
   expect tray(player.press("3a")) == "▌▐1▌·▐"
   expect player.press("1b").contains("You balanced it!")
-  _ = player.wait()
+  _ = player.settle()
   expect player.app.tilts() == [0]
 }
 
@@ -214,8 +210,7 @@ fn wings() -> Player { Player(6, 24) }
 
 test "keys that are tapped in a small window leave a child's work as it was" {
   var player = wings()
-  _ = player.press("1a4b2")
-  before = player.wait()
+  before = player.settle("1a4b2")
   expect player.resize((60, 20)).contains("Make the window bigger")
   for key in ["r", "n", "c", "8", "d", "h", "\t", "\x1b", "\r"] { _ = player.press(key) }
   expect player.resize((80, 24)) == before
@@ -228,8 +223,7 @@ test "keys that are tapped in a small window leave a child's work as it was" {
 
 test "Enter doesn't leave a won puzzle in a small window" {
   var player = wings()
-  _ = player.press("1a4b2c8d")
-  before = player.wait()
+  before = player.settle("1a4b2c8d")
   _ = player.resize((60, 20))
   _ = player.press("\r")
   expect player.resize((80, 24)) == before
@@ -331,16 +325,14 @@ test "Enter moves on only after a win, and each level's first win earns a star" 
 
 test "Enter changes nothing when all the weights are hung and the rod isn't level" {
   var player = Player(0)
-  _ = player.press("1a3b")
-  before = player.wait()
+  before = player.settle("1a3b")
   expect player.press("\r") == before
   expect player.mobile().hung == [1, 3] and before.count("★") == 0
 }
 
 test "Enter changes nothing when the top rod is level and the lower ones aren't" {
   var player = wings()
-  _ = player.press("4a1b8c2d")
-  before = player.wait()
+  before = player.settle("4a1b8c2d")
   expect player.dips() == [none, :left, :left] and before.contains("Not level yet")
   expect player.press("\r") == before
 }
@@ -394,8 +386,7 @@ test "replacing a weight with one like it isn't a step" {
 
 test "U puts back the picked weight, keeps the selected rod and lets the rods swing" {
   var player = wings()
-  _ = player.press("1a4b\t2")
-  _ = player.wait()
+  _ = player.settle("1a4b\t2")
   expect player.app.tilts() == [-85, 0, 0]
   _ = player.press("u")
   seen = player.read_screen()
@@ -425,8 +416,7 @@ test "U steps out of a win, and back into one" {
 
 test "T leads out of a dead end, with a nudge and then the move" {
   var player = wings()
-  _ = player.press("2a8b")
-  _ = player.wait()
+  _ = player.settle("2a8b")
   expect player.dips()[1] is none
   key = each("t", "T")
   expect player.hear(key) == "A weight has to move. Think about A and B."
@@ -635,7 +625,7 @@ test "the help is for the rod that was used last, or the one that Tab or an arro
   expect help_row(player.press("h3c1a2b")) == lower
   key = each("\t", "\x1b[Z", "\x1b[A", "\x1b[B", "\x1b[C", "\x1b[D")
   expect help_row(player.press(key)) == "Left: (1+2) × 2 = 6  =  Right: 3 × 2 = 6"
-  expect player.wait().contains("━[●]━")
+  expect player.settle().contains("━[●]━")
   expect help_row(player.press(key)) == lower and not player.look().contains("━[●]━")
 }
 
@@ -686,7 +676,7 @@ test "a window of any size either asks for room, or shows the whole game and its
     _ = player.press("{weight}{picture.hook_letter(hook)}")
   }
 
-  _ = player.wait()
+  _ = player.settle()
   expected = player.read_screen()
   for columns in [71, 72, 75, 80, 133] {
     for rows in 8..=36 {
@@ -706,23 +696,20 @@ test "a window of any size either asks for room, or shows the whole game and its
 test "without the help, a rod is all one color, which is green only when it balances a load" {
   var player = Player(0)
   (keys, style) = each(("", palette.wood), ("3a", palette.tilted), ("3a1b", palette.level))
-  _ = player.press("hh{keys}")
-  _ = player.wait()
+  _ = player.settle("hh{keys}")
   expect player.mobile().rods[0].colors == (style.color, style.color)
 }
 
 test "with 16 colors, bare, tilted and level rods and the help's two sides all differ" {
   var player = wings()
   player.color_support = :ansi16
-  _ = player.press("h8d")
-  _ = player.wait()
+  _ = player.settle("h8d")
   _ = player.expect_true_help()
   [top, bare, selected] = player.mobile().rods.map(seen => seen.colors) else panic("it has 3 rods")
   expect top == (:red, :red) and bare == (:usual, :usual)
   expect selected == (:numbered(12), :magenta)
 
-  _ = player.press("1a4b2c")
-  _ = player.wait()
+  _ = player.settle("1a4b2c")
   expect player.mobile().rods[0].colors == (:green, :green)
 }
 
@@ -752,94 +739,106 @@ test "in every puzzle, the letters reach every hook and the sums fit the narrowe
   }
 }
 
-// Returns the number on each rod's label, and expects each w to be where the ticket has it: one row
-// above the ●, and two columns to its right.
-fn Player.labels(edit self) -> List<Int?> {
-  rods = @mobile().rods
-  expect rods.all(seen => seen.label is none or seen.label?.place == (2, 1))
-  rods.map(seen => seen.label?.total)
+// A label's w belongs two columns right of its rod's ●, and one row above it.
+const usual_place = (2, 1)
+
+// Expects the rods' labels to have these numbers, with each label in its usual place.
+fn Player.expect_usual_labels(edit self, totals: [Int?]) {
+  labels = @mobile().rods.map(seen => seen.label)
+  expect labels.map(label => label?.total) == totals
+  expect labels.all(label => label is none or label?.place == usual_place)
 }
 
-// Returns the labels once the rods have settled after these keys.
-fn Player.labels_after(edit self, typed: Str) -> List<Int?> {
-  _ = @press(typed)
-  _ = @wait()
-  @labels()
+// Expects the help to be true, and the label of the rod at this position to be in this place.
+fn Player.expect_label_at(edit self, rod: Size, place: (Int, Int)) {
+  _ = @expect_true_help()
+  expect @mobile().rods[rod].label?.place == place
 }
 
 test "the help labels a lower rod once a weight hangs from it" {
   var player = wings()
-  expect player.labels_after("h") == [none, none, none]
-  expect player.labels_after("4b") == [none, 4, none]
-  expect player.labels_after("1a") == [none, 5, none]
+  cases: List<(Text, List<Int?>)> = [
+    ("h", [none, none, none]),
+    ("4b", [none, 4, none]),
+    ("1a", [none, 5, none]),
+  ]
+  for (keys, totals) in cases {
+    _ = player.settle(keys)
+    player.expect_usual_labels(totals)
+  }
+
   expect player.look().contains("│ weighs 5")
 }
 
 test "the labels cost no star, and stay through the celebration" {
   var player = wings()
-  expect player.labels_after("h1a4b8d") == [none, 5, 8]
+  _ = player.settle("h1a4b8d")
+  player.expect_usual_labels([none, 5, 8])
   expect player.press("2c").contains("You balanced it!") and player.star() == '★'
   while player.app.is_animating() {
     screen = player.look()
     expect screen.count("│ weighs 5") == 1 and screen.count("│ weighs 10") == 1
-    player.app.next_frame()
+    player.skip(1)
   }
 
-  expect player.labels() == [none, 5, 10]
+  player.expect_usual_labels([none, 5, 10])
 }
 
 test "H shows and hides a label, and moves nothing" {
   var player = wings()
-  expect player.labels_after("1a4b") == [none, none, none]
-  before = player.look()
+  before = player.settle("1a4b")
+  player.expect_usual_labels([none, none, none])
   labeled = player.press("h")
   expect air_rows(labeled.replace("weighs 5", "        ")) == air_rows(before)
   expect player.press("h") == before
-  for key in ["h", "\t", "t"] { expect player.labels_after(key) == [none, 5, none] }
-  expect player.labels_after("h") == [none, none, none]
+  for key in ["h", "\t", "t"] {
+    _ = player.settle(key)
+    player.expect_usual_labels([none, 5, none])
+  }
+
+  _ = player.settle("h")
+  player.expect_usual_labels([none, none, none])
 }
 
 test "a label follows a replaced weight, U and R, and doesn't count a picked weight" {
   var player = wings()
-  expect player.labels_after("h1a4b8b") == [none, 9, none]
-  expect player.labels_after("u") == [none, 5, none]
-  expect player.labels_after("2") == [none, 5, none]
-  expect player.labels_after("r") == [none, none, none]
-  expect player.labels_after("u") == [none, 5, none]
+  cases: List<(Text, Int?)> = [("h1a4b8b", 9), ("u", 5), ("2", 5), ("r", none), ("u", 5)]
+  for (keys, total) in cases {
+    _ = player.settle(keys)
+    player.expect_usual_labels([none, total, none])
+  }
 }
 
 // The top rod has D and a rod, which has C and the rod with A and B.
 test "a label counts the weights on the rods further down" {
   var player = Player(7, 0)
   expect player.solution_keys() == "3A1B4C8D"
-  expect player.labels_after("h4c") == [none, 4, none]
-  expect player.labels_after("3a1b") == [none, 8, 4]
+  _ = player.settle("h4c")
+  player.expect_usual_labels([none, 4, none])
+  _ = player.settle("3a1b")
+  player.expect_usual_labels([none, 8, 4])
 }
 
 test "a mobile with one rod has no label" {
   var player = Player(0, each(0..levels.deal_count))
-  expect player.labels_after("h{player.app.game.puzzle.weights()[0]}a") == [none]
-}
-
-// Returns where the label of the rod at this position is, once the rods have settled.
-fn Player.place_after(edit self, typed: Str, rod: Size) -> (Int, Int)? {
-  _ = @press(typed)
-  _ = @wait()
-  _ = @expect_true_help()
-  @mobile().rods[rod].label?.place
+  _ = player.settle("h{player.app.game.puzzle.weights()[0]}a")
+  player.expect_usual_labels([none])
 }
 
 test "a label goes to the left of its string while a mark is in its place" {
   var player = wings()
-  expect player.place_after("h2c", 2) == (-9, 1)
-  expect player.look().contains("weighs 2 │")
-  expect player.place_after("8d", 2) == (2, 1)
+  expect player.settle("h2c").contains("weighs 2 │")
+  player.expect_label_at(2, (-9, 1))
+  _ = player.settle("8d")
+  player.expect_label_at(2, usual_place)
 }
 
 test "a label doesn't sit midway between two strings" {
   var player = wings()
-  expect player.place_after("h4a8b1c2d", 1) == (-10, 1) and player.place_after("", 2) == (2, 1)
-  expect player.look().contains("weighs 12 │") and player.look().contains("│ weighs 3")
+  screen = player.settle("h4a8b1c2d")
+  expect screen.contains("weighs 12 │") and screen.contains("│ weighs 3")
+  player.expect_label_at(1, (-10, 1))
+  player.expect_label_at(2, usual_place)
 }
 
 // This puzzle of level 9 has a tray of 3, 4, 5, 6, 9 and 9.
@@ -847,7 +846,8 @@ fn chimes() -> Player { Player(8, 28) }
 
 test "a label doesn't touch another string" {
   var player = chimes()
-  expect player.place_after("h5b", 1) == (-9, 2) and player.look().contains("weighs 5 │")
+  expect player.settle("h5b").contains("weighs 5 │")
+  player.expect_label_at(1, (-9, 2))
 }
 
 test "in a crowded mobile, a label climbs its string until it has room" {
@@ -858,13 +858,14 @@ test "in a crowded mobile, a label climbs its string until it has room" {
     (8, 11, "3b4c5d2e6f", 1, (-9, 3)),
   )
   var player = Player(level, deal)
-  expect player.place_after("h{keys}", rod) == place
+  _ = player.settle("h{keys}")
+  player.expect_label_at(rod, place)
 }
 
 test "a label that the window's edge would cut short takes two rows, if its left is full" {
   var player = Player(11, 0)
-  expect player.place_after("h3a2b9c8e4f9g", 4) == (2, 2)
-  rows = air_rows(player.look())
+  rows = air_rows(player.settle("h3a2b9c8e4f9g"))
+  player.expect_label_at(4, (2, 2))
   expect rows[7].ends_with("│ weighs") and rows[8].ends_with("│ 13")
 }
 
@@ -878,7 +879,7 @@ test "at every level, H adds true labels and changes nothing else, in each frame
       _ = player.press("h")
       _ = player.expect_true_help()
       expect air_rows(player.press("h")) == bare
-      player.app.next_frame()
+      player.skip(1)
     }
   }
 }
@@ -887,16 +888,17 @@ test "a label keeps its place beside the string in a larger window" {
   var player = wings()
   _ = player.press("h1a4b")
   _ = player.resize((120, 40))
-  expect player.labels_after("") == [none, 5, none]
+  _ = player.settle()
+  player.expect_usual_labels([none, 5, none])
 }
 
 test "a win brings a banner and confetti, which clears away" {
   var player = Player(0)
   expect player.press("3a1b").contains(banner_top)
-  for _ in 0..40 { player.app.next_frame() }
+  player.skip(40)
   expect player.look().contains("◆")
 
-  afterward = player.wait()
+  afterward = player.settle()
   expect afterward.contains(banner_top) and afterward.count("★") == 1
   expect not ["*", "•", "▪", "◆", "~"].any(piece => afterward.contains(piece))
 }
@@ -904,14 +906,14 @@ test "a win brings a banner and confetti, which clears away" {
 test "there's no party for a wrong arrangement, or once a weight is taken down" {
   var player = Player(0)
   _ = player.press(each("1a3b", "3a1bb"))
-  for _ in 0..40 { player.app.next_frame() }
+  player.skip(40)
   expect not player.look().contains(banner_top) and not player.look().contains("◆")
 }
 
 test "there's no party and no star if the top rod is level and a lower one isn't" {
   var player = Player(4)
   _ = player.press("3c1a2b")
-  for _ in 0..40 { player.app.next_frame() }
+  player.skip(40)
   expect player.dips() == [none, :right]
   screen = player.look()
   expect not [banner_top, "◆", "★", "Press Enter"].any(sign => screen.contains(sign))

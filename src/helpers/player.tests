@@ -6,6 +6,7 @@ import ../app { App }
 import ../levels { Deal, Level }
 import ../mobile { Side }
 import ../picture
+import ../swing
 import ../view
 import ./model { Model }
 import ./plain { heavier_side, labels_due, multiplication }
@@ -35,8 +36,16 @@ pub fn Player.press(edit self, typed: Str) -> Text {
 // Returns the prompt just after these keys.
 pub fn Player.hear(edit self, typed: Str) -> Text { prompt_row(@press(typed)) }
 
-// Returns the screen once everything has stopped moving.
-pub fn Player.wait(edit self) -> Text {
+// Jumps the swing and the party ahead, with nothing drawn on the way.
+pub fn Player.skip(edit self, frames: Size) {
+  for _ in 0..frames { @app.next_frame() }
+}
+
+// Presses any keys, and returns the screen once everything has stopped moving. Each frame on the
+// way is drawn, unless a test that settles very often `skips_swing` to save time.
+pub fn Player.settle(edit self, typed: Str = "", skips_swing: Bool = false) -> Text {
+  _ = @press(typed)
+  if skips_swing { @skip(swing.swing_frames) }
   while @session.next_timeout() is some(timeout) {
     @session.advance(timeout)
     _ = @look()
@@ -119,7 +128,7 @@ pub fn Player.expect_true_dips_soon(edit self) {
 }
 
 pub fn Player.expect_true_dips_at_rest(edit self) {
-  _ = @wait()
+  _ = @settle()
   mobile = @mobile()
   for seen in mobile.rods { expect seen.dip == heavier_side(seen.rod, mobile.hung) }
 }
