@@ -3,6 +3,7 @@ import sockets { FakeSignals }
 import system { FakeEnv, FakeLog, FakeStdin, FakeStdout }
 import unix { FakeTerminal }
 import extra/tui { Color, Style }
+import ./helpers/puzzles { Named }
 import ./levels { Deal, Level }
 import ./picture { hook_letter }
 
@@ -97,9 +98,10 @@ fn is_listed(style: Style) -> Bool {
   }
 }
 
-// This goes to the puzzle of level 7 that has a tray of 1, 2, 4 and 8, and wins it.
+// This goes up to the level of the puzzle named Wings, and wins it.
 fn styles_in_wings(term: Str) -> List<Style> {
-  styles = styles_sent(term, 24, ["++++++", "h8d", "q", "1a4b2c"])
+  styles =
+    styles_sent(term, Named.wings.deal, ["+".repeat(Named.wings.level), "h8d", "q", "1a4b2c"])
   expect Stdout.out.contains("Press Q again to quit") and Stdout.out.contains("You balanced it!")
   styles
 }

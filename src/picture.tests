@@ -1,4 +1,5 @@
 import ./levels { deal_count, level_count, make_puzzle }
+import ./helpers/puzzles { Named }
 import ./helpers/reading { read_mobile }
 import ./helpers/samples { branching, smallest_size }
 
@@ -61,7 +62,7 @@ test "a puzzle can be read at any tilt, on any larger screen" (
 }
 
 test "a steep rod can be read where a weight has the same number as its mark" {
-  puzzle = make_puzzle(5, 5)
+  puzzle = Named.weight_like_mark.puzzle()
   expect_readable(puzzle.whole, puzzle.solution, [0, 97], (86, 33))
 }
 
@@ -88,7 +89,7 @@ test "no rod rises through the one above it, on the screens with the least room 
 }
 
 test "a long lower rod doesn't hide a mark on the rod above" {
-  puzzle = make_puzzle(9, 36)
+  puzzle = Named.long_rod.puzzle()
   expect_readable(puzzle.whole, puzzle.solution, [0, 95, -62, 0], (80, 25))
 }
 

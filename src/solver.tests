@@ -1,10 +1,11 @@
 import ./levels { deal_count, level_count, make_puzzle }
 import ./helpers/plain
+import ./helpers/puzzles { Named }
 
 test "a puzzle may be won in one way, or in several" {
-  expect all_wins(make_puzzle(6, 24)) == [[1, 4, 2, 8]]
-  expect all_wins(make_puzzle(3, 27)) == [[2, 6, 4, 3], [3, 4, 6, 2]]
-  expect all_wins(make_puzzle(1, 36)) == [[none, 6, none, 2], [2, none, 6, none]]
+  expect all_wins(Named.wings.puzzle()) == [[1, 4, 2, 8]]
+  expect all_wins(Named.two_ways.puzzle()) == [[2, 6, 4, 3], [3, 4, 6, 2]]
+  expect all_wins(Named.spare_hooks.puzzle()) == [[none, 6, none, 2], [2, none, 6, none]]
 }
 
 test "every puzzle has just the wins that a plain search finds" {

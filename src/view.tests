@@ -4,15 +4,15 @@ import ./mobile { Side, Weight }
 import ./helpers/model { Model }
 import ./helpers/plain { has_greater_share }
 import ./helpers/player { Player, Verdict }
+import ./helpers/puzzles { Named }
 import ./helpers/reading { SeenRod }
 import ./helpers/screen {
   air_rows, banner_top, help_row, keys_row, prompt_row, read_ceiling, read_top, tip_on, tray,
   weights_in,
 }
 
-// The first level's first deal has a 1 and a 3, and hooks at 1 on the left and 3 on the right.
 test "the first screen has the mobile, the tray and what to do" {
-  var player = Player(0)
+  var player = Player(:seesaw)
   screen = player.look()
   expect screen.starts_with("━ 1. Seesaw ━") and screen.contains("Press a weight's number")
   expect screen.contains(" 1━━━━━━━━━━━[●]━━━━━━━━━━━1━━━━━━━━━━━━2━━━━━━━━━━━━3\n")
@@ -20,7 +20,7 @@ test "the first screen has the mobile, the tray and what to do" {
 }
 
 test "a weight is picked by its number, and hung by a hook's letter in either case" {
-  var player = Player(0)
+  var player = Player(:seesaw)
   picked = player.press("3")
   expect tray(picked) == "▌▐1▌▶▐3▌◀▐"
   expect prompt_row(picked) == "Hang the 3: press a hook's letter, or Esc to put it back."
@@ -28,39 +28,35 @@ test "a weight is picked by its number, and hung by a hook's letter in either ca
   expect player.app.game.hung == [3, none]
 }
 
-// This puzzle of level 2 has a tray of 2 and 6, and hooks at 1 and 3 on each side.
-fn spare_hooks() -> Player { Player(1, 36) }
-
 test "the opening prompt says when some hooks will stay empty" {
-  var player = spare_hooks()
+  var player = Player(:spare_hooks)
   opening = "Hang all the weights so that it's level."
   expect prompt_row(player.resize((72, 24))) == "{opening} Some hooks will stay empty."
   expect prompt_row(player.press(each("+", "-"))) == "{opening} Press a weight's number."
 }
 
 test "the row of keys fits 72 columns, and has Tab only when there are several rods" {
-  var player = Player(3, size: (72, 24))
+  var player = Player(:clothesline, size: (72, 24))
   expect keys_row(player.look()) == "H help  T tip  U undo  R restart  N new  + - level  Q quit"
   expect keys_row(player.press("+"))
     == "H help  T tip  U undo  Tab rod  R restart  N new  + - level  Q quit"
 }
 
 test "a rod tips after a move, and then the screen rests" {
-  var player = Player(0)
+  var player = Player(:seesaw)
   start = player.press("3a")
   expect player.settle() != start and player.app.tilts() == [-85]
 }
 
 test "a rod is shown dipping to the side with more weight times distance" {
-  var player = Player(0)
+  var player = Player(:seesaw)
   (keys, dip) = each(("3a", Side.left), ("1a", :left), ("1b", :right), ("1a3b", :right))
   _ = player.settle(keys)
   expect player.dips() == [dip]
 }
 
-// This puzzle has a rod at 2 on the left, with hooks at 1 and 2, and then a hook at 2 on the right.
 test "each rod is shown at its own tilt, which counts the weights on the rods beneath it" {
-  var player = Player(4)
+  var player = Player(:first_branch)
   cases: List<(Text, List<Side?>)> = [
     ("3c", [:right, none]),
     ("2a", [:right, :left]),
@@ -75,9 +71,8 @@ test "each rod is shown at its own tilt, which counts the weights on the rods be
   }
 }
 
-// This puzzle of level 8 has a tray of 1, 3, 4 and 8, and A and B hang from its lowest rod.
 fn lowest_of_stairs(typed: Str, size: (Int, Int)) -> SeenRod {
-  var player = Player(7, 0, size)
+  var player = Player(:stairs, size)
   _ = player.settle(typed)
   player.mobile().rods[2]
 }
@@ -109,7 +104,7 @@ fn Player.expect_dips_in_order(edit self, moves: [Text]) {
 
 test "at every level, a rod at rest never dips less for a greater share" {
   set_time_limit(120s)
-  var player = Player(each(0..level_count), size: each((80, 24), (120, 40)))
+  var player = Player.dealt(each(0..level_count), size: each((80, 24), (120, 40)))
   weights = player.app.game.puzzle.weights()
   hook_count = player.app.game.hung.size
 
@@ -136,7 +131,7 @@ test "a rod at rest never dips less for a greater share, in any puzzle and windo
   moves: [(Slot, Slot); 12],
 ) {
   set_time_limit(120s)
-  var player = Player(level, deal, (columns, rows))
+  var player = Player.dealt(level, deal, (columns, rows))
   (weights, hook_count) = (player.app.game.puzzle.weights(), player.app.game.hung.size)
   player.expect_dips_in_order(moves.map(((slot, hook)) => {
     "{weights[slot % weights.size]}{picture.hook_letter(hook % hook_count)}"
@@ -144,7 +139,7 @@ test "a rod at rest never dips less for a greater share, in any puzzle and windo
 }
 
 test "a move in mid-swing doesn't make the rod jump" {
-  var player = Player(0)
+  var player = Player(:seesaw)
   _ = player.press("3a")
   player.skip(3)
   before = player.app.tilts()
@@ -153,7 +148,7 @@ test "a move in mid-swing doesn't make the rod jump" {
 }
 
 test "a wrong arrangement is taken down, and the right one wins" {
-  var player = Player(0)
+  var player = Player(:seesaw)
   expect player.press("1a3b").contains("Not level yet")
   expect tray(player.press("b")) == "▌·▐3▌▐"
   expect tray(player.press("3a")) == "▌▐1▌·▐"
@@ -163,7 +158,7 @@ test "a wrong arrangement is taken down, and the right one wins" {
 }
 
 test "a key that can't be used says why, until the next key" {
-  var player = Player(0)
+  var player = Player(:seesaw)
   expect player.press("a").contains("Pick a weight first")
   expect player.press("17").contains("This puzzle has no 7") and player.app.picked is none
   expect player.press("1a1").contains("The 1 is hanging up")
@@ -171,13 +166,13 @@ test "a key that can't be used says why, until the next key" {
 }
 
 test "0 is answered like any other number that isn't in the tray" {
-  var player = Player(0)
+  var player = Player(:seesaw)
   screen = player.press("30")
   expect tray(screen) == "▌▐1▌▐3▌▐" and screen.contains("This puzzle has no 0")
 }
 
 test "Esc or Backspace puts a weight back, and R takes them all down" {
-  var player = Player(0)
+  var player = Player(:seesaw)
   expect tray(player.press("1")) == "▌▶▐1▌◀▐3▌▐"
   expect tray(player.press(each("\x1b", "\x7f"))) == "▌▐1▌▐3▌▐"
   expect player.press("a").contains("Pick a weight first")
@@ -186,30 +181,27 @@ test "Esc or Backspace puts a weight back, and R takes them all down" {
 }
 
 test "Backspace puts a weight back on a terminal that sends it as Ctrl-H" {
-  var player = Player(0)
+  var player = Player(:seesaw)
   screen = player.look()
   expect player.press("1\x08") == screen
 }
 
 test "a key does nothing with Ctrl held" {
-  var player = Player(0)
+  var player = Player(:seesaw)
   screen = player.press("3")
   expect player.press(each("\x01", "\x0e", "\x12")) == screen
 }
 
 test "a small window asks for room, and the game goes on when it has it" {
-  var player = Player(0, size: each((0, 0), (1, 1), (71, 24), (80, 13)))
+  var player = Player(:seesaw, size: each((0, 0), (1, 1), (71, 24), (80, 13)))
   screen = player.press("3a")
   expect screen.size < 9 or screen.contains("Make the window bigger")
   expect tray(player.resize((80, 24))) == "▌▐1▌▐3▌▐"
   expect tray(player.press("3a")) == "▌▐1▌·▐"
 }
 
-// This puzzle of level 7 has a tray of 1, 2, 4 and 8, and a rod on each side of the top one.
-fn wings() -> Player { Player(6, 24) }
-
 test "keys that are tapped in a small window leave a child's work as it was" {
-  var player = wings()
+  var player = Player(:wings)
   before = player.settle("1a4b2")
   expect player.resize((60, 20)).contains("Make the window bigger")
   for key in ["r", "n", "c", "8", "d", "h", "\t", "\x1b", "\r"] { _ = player.press(key) }
@@ -222,7 +214,7 @@ test "keys that are tapped in a small window leave a child's work as it was" {
 }
 
 test "Enter doesn't leave a won puzzle in a small window" {
-  var player = wings()
+  var player = Player(:wings)
   before = player.settle("1a4b2c8d")
   _ = player.resize((60, 20))
   _ = player.press("\r")
@@ -231,7 +223,7 @@ test "Enter doesn't leave a won puzzle in a small window" {
 }
 
 test "a small window gives the level and the keys that work" {
-  var player = Player(6, size: (30, 8))
+  var player = Player(:other_wings, size: (30, 8))
   expect player.look().trim_end() == """
 
         Make the window bigger
@@ -247,7 +239,7 @@ fn without_blanks(text: Str) -> Text { text.replace(" ", "").replace("\n", "") }
 
 test "a tiny window has as much of the message as fits, starting with the request for room" {
   (keys, warning) = each(("", ""), ("q", "Press Q again to quit"))
-  var player = Player(2)
+  var player = Player(:three)
   _ = player.press(keys)
   needed = without_blanks(
     "Make the window bigger {warning} 3. Two Against One + and - change level Q quits"
@@ -267,7 +259,7 @@ test "a tiny window has as much of the message as fits, starting with the reques
 
 // Level 4 has one rod, which fits in 18 rows. Level 5 has two, which don't.
 test "each key of a burst acts only if the puzzle fits when its turn comes" {
-  var player = Player(3, size: (80, 18))
+  var player = Player(:clothesline, size: (80, 18))
   message = player.press(each("+", "+h"))
   expect message.contains("Make the window bigger") and message.contains("5. First Branch")
   expect not player.app.shows_help
@@ -276,7 +268,7 @@ test "each key of a burst acts only if the puzzle fits when its turn comes" {
 }
 
 test "a key goes by the window's new size, even before that's been drawn" {
-  var player = Player(0)
+  var player = Player(:seesaw)
   _ = player.press("3a")
   player.session.resize((60, 20))
   _ = player.press("r")
@@ -285,7 +277,7 @@ test "a key goes by the window's new size, even before that's been drawn" {
 }
 
 test "a mobile whose string is far to the right still hangs from the ceiling" {
-  var player = wings()
+  var player = Player(:wings)
   lines = player.look().lines()
   expect lines[0].char_list().find('┯') == 55 and lines[1].char_list().find('│') == 55
   expect lines[0].contains(" 7. Two Wings ") and lines[0].count("☆") == 12
@@ -293,7 +285,7 @@ test "a mobile whose string is far to the right still hangs from the ceiling" {
 
 test "at every level, the rods dip truly within a fifth of a second of each move, and at rest" {
   set_time_limit(120s)
-  var player = Player(each(0..level_count))
+  var player = Player.dealt(each(0..level_count))
   weights = player.app.game.puzzle.weights()
 
   // This fills the hooks in the tray's order, and then empties them, which swings rods both ways.
@@ -309,7 +301,7 @@ test "at every level, the rods dip truly within a fifth of a second of each move
 }
 
 test "Enter moves on only after a win, and each level's first win earns a star" {
-  var player = Player(0)
+  var player = Player(:seesaw)
   for level in 0..level_count {
     screen = player.press("\r")
     expect screen.starts_with("━ {level + 1}. ") and screen.count("★") == level
@@ -324,21 +316,21 @@ test "Enter moves on only after a win, and each level's first win earns a star" 
 }
 
 test "Enter changes nothing when all the weights are hung and the rod isn't level" {
-  var player = Player(0)
+  var player = Player(:seesaw)
   before = player.settle("1a3b")
   expect player.press("\r") == before
   expect player.mobile().hung == [1, 3] and before.count("★") == 0
 }
 
 test "Enter changes nothing when the top rod is level and the lower ones aren't" {
-  var player = wings()
+  var player = Player(:wings)
   before = player.settle("4a1b8c2d")
   expect player.dips() == [none, :left, :left] and before.contains("Not level yet")
   expect player.press("\r") == before
 }
 
 test "+ and - change the level, as far as there are levels" {
-  var player = Player(0)
+  var player = Player(:seesaw)
   expect player.press("3a-").contains("1. Seesaw") and player.app.game.hung == [3, none]
   expect player.press("+=").contains("3. Two Against One")
   expect player.press("+".repeat(20)).contains("12. Grand Mobile")
@@ -346,7 +338,7 @@ test "+ and - change the level, as far as there are levels" {
 }
 
 test "N always brings a different puzzle of the same level" {
-  var player = Player(0)
+  var player = Player(:seesaw)
   for _ in 0..=levels.deal_count {
     before = player.app.game.puzzle
     expect player.press("n").contains("1. Seesaw") and player.app.game.puzzle != before
@@ -354,7 +346,7 @@ test "N always brings a different puzzle of the same level" {
 }
 
 test "U takes back each change to the hung weights, as far as the bare mobile" {
-  var player = wings()
+  var player = Player(:wings)
   _ = player.press("1a4b2acrr")
   key = each("u", "U")
   steps: List<List<Weight?>> = [
@@ -371,21 +363,18 @@ test "U takes back each change to the hung weights, as far as the bare mobile" {
 }
 
 test "changing puzzle or level forgets the steps" {
-  var player = wings()
+  var player = Player(:wings)
   expect prompt_row(player.press(each("1a+-u", "1anu", "1a4b2c8d\ru"))) == "Nothing to undo."
 }
 
-// This puzzle of level 12 has a tray of 2, 2, 4, 6, 6, 8 and 8.
-fn grand_mobile() -> Player { Player(11, 13) }
-
 test "replacing a weight with one like it isn't a step" {
-  var player = grand_mobile()
+  var player = Player(:grand_mobile)
   _ = player.press("2a2au")
   expect player.mobile().hung.all(entry => entry is none)
 }
 
 test "U puts back the picked weight, keeps the selected rod and lets the rods swing" {
-  var player = wings()
+  var player = Player(:wings)
   _ = player.settle("1a4b\t2")
   expect player.app.tilts() == [-85, 0, 0]
   _ = player.press("u")
@@ -399,14 +388,14 @@ test "U puts back the picked weight, keeps the selected rod and lets the rods sw
 }
 
 test "with no step left, U only replies" {
-  var player = wings()
+  var player = Player(:wings)
   before = player.press("2")
   expect prompt_row(player.press("u")) == "Nothing to undo." and not player.app.is_animating()
   expect player.press("z") == before
 }
 
 test "U steps out of a win, and back into one" {
-  var player = wings()
+  var player = Player(:wings)
   screen = player.press("1a4b2c8du")
   expect tray(screen) == "▌···▐8▌▐" and screen.count("★") == 1
   expect not player.press(each("8dr", "8da")).contains(banner_top)
@@ -415,7 +404,7 @@ test "U steps out of a win, and back into one" {
 }
 
 test "T leads out of a dead end, with a nudge and then the move" {
-  var player = wings()
+  var player = Player(:wings)
   _ = player.settle("2a8b")
   expect player.dips()[1] is none
   key = each("t", "T")
@@ -428,7 +417,7 @@ test "T leads out of a dead end, with a nudge and then the move" {
 }
 
 test "T puts back the picked weight and selects its rod, and after a win it does nothing" {
-  var player = wings()
+  var player = Player(:wings)
   expect player.hear("1a4b8t") == "So far so good. Think about C and D."
   seen = player.read_screen()
   expect seen.picked is none and seen.selected_rod == 2 and seen.hung == [1, 4, none, none]
@@ -437,7 +426,7 @@ test "T puts back the picked weight and selects its rod, and after a win it does
 }
 
 test "a tip aims at the win that keeps the most, and then at the one with smaller weights first" {
-  var player = Player(3, 27)
+  var player = Player(:two_ways)
   expect player.hear("t") == "So far so good. Think about A, B, C and D."
   expect player.hear("t") == "Hang the 2 on A."
   expect player.hear("6ctt") == "Hang the 3 on A."
@@ -446,14 +435,14 @@ test "a tip aims at the win that keeps the most, and then at the one with smalle
 }
 
 test "in a tie between wins, an empty hook counts as 0" {
-  var player = spare_hooks()
+  var player = Player(:spare_hooks)
   expect not player.look().contains("Tab rod")
   expect player.hear("tt") == "Hang the 6 on B."
   expect player.hear("2att") == "Hang the 6 on C."
 }
 
 test "the tips start from the lowest rods" {
-  var player = grand_mobile()
+  var player = Player(:grand_mobile)
   expect player.hear("2at") == "A weight has to move. Think about A."
   expect player.hear("t") == "Take the 2 down: press A."
   _ = player.press("a")
@@ -466,7 +455,7 @@ test "the tips start from the lowest rods" {
 }
 
 test "a passing reply covers a tip until the next key" {
-  var player = wings()
+  var player = Player(:wings)
   (key, reply) = each(("q", "Press Q again"), ("7", "has no 7"), ("a", "Pick a"), ("u", "Nothing"))
   nudge = player.hear("t")
   expect player.hear(key).contains(reply) and player.hear("z") == nudge
@@ -474,20 +463,14 @@ test "a passing reply covers a tip until the next key" {
 }
 
 test "a tip lasts until the hung weights or the puzzle change, even if they change back" {
-  var player = grand_mobile()
+  var player = Player(:grand_mobile)
   nudge = player.hear("2at")
   expect player.hear(each("2a", "+", "\t", "\r", "4\x7f")) == nudge
   expect tip_on(player.press(each("4bu", "ru", "-+2a"))) is none and player.hear("t") == nudge
 }
 
-// This puzzle of level 3 has a tray of 1, 4 and 5.
-fn three() -> Player { Player(2, 11) }
-
-// This puzzle of level 3 has a tray of 2, 2 and 3.
-fn twins() -> Player { Player(2, 12) }
-
 test "a tip to take a weight down starts with Esc while another is picked" {
-  var player = three()
+  var player = Player(:three)
   expect player.hear("4att") == "Take the 4 down: press A."
   expect player.hear("1") == "Take the 4 down: press Esc, then A."
   expect player.read_screen().picked == 1
@@ -497,7 +480,7 @@ test "a tip to take a weight down starts with Esc while another is picked" {
 }
 
 test "a tip to take a weight down starts with Esc while its twin is picked" {
-  var player = twins()
+  var player = Player(:twins)
   expect player.hear("2ctt2") == "Take the 2 down: press Esc, then C."
   expect player.hear("t") == "Take the 2 down: press C." and player.read_screen().picked is none
   _ = player.press("c")
@@ -505,7 +488,7 @@ test "a tip to take a weight down starts with Esc while its twin is picked" {
 }
 
 test "a picked weight doesn't change a nudge, or a tip to hang a weight" {
-  var player = three()
+  var player = Player(:three)
   expect player.hear("tt4") == "Hang the 1 on A."
   _ = player.press("1a")
   expect player.mobile().hung == [1, none, none]
@@ -513,12 +496,12 @@ test "a picked weight doesn't change a nudge, or a tip to hang a weight" {
 }
 
 test "a hook's letter hangs the picked weight, whatever the tip says" {
-  var player = three()
+  var player = Player(:three)
   expect tray(player.press("4att1a")) == "▌·▐4▌▐5▌▐" and player.mobile().hung == [1, none, none]
 }
 
 test "T and U do nothing in a small window" {
-  var player = wings()
+  var player = Player(:wings)
   _ = player.press("1at")
   _ = player.resize((60, 20))
   _ = player.press("ttu")
@@ -530,7 +513,7 @@ test "T and U do nothing in a small window" {
 const helped_praise = "You balanced it with a tip! Press Enter for the next puzzle."
 
 test "a full star outlasts U and a helped win" {
-  var player = wings()
+  var player = Player(:wings)
   expect player.press("1a4b8t2c8dt").contains("You balanced it!") and player.star() == '★'
   screen = player.press("u")
   expect tray(screen) == "▌···▐8▌▐" and not screen.contains(banner_top) and player.star() == '★'
@@ -538,7 +521,7 @@ test "a full star outlasts U and a helped win" {
 }
 
 test "a puzzle stays helped through R and a visit to another level, and the next one is fresh" {
-  var player = wings()
+  var player = Player(:wings)
   expect player.hear("ttr+-1a4b2c8d") == helped_praise and player.star() == '✦'
   for keys in ["u8d", "ru", "r1a4b2c8d", "\r-1a4b2c8d"] {
     expect player.hear(keys) == helped_praise and player.star() == '✦'
@@ -550,12 +533,12 @@ test "a puzzle stays helped through R and a visit to another level, and the next
 }
 
 test "nudges, H and U are free" {
-  var player = wings()
+  var player = Player(:wings)
   expect player.hear("th2atut1at4bt2ct8d").contains("You balanced it!") and player.star() == '★'
 }
 
 test "each level remembers its own help" {
-  var player = wings()
+  var player = Player(:wings)
   _ = player.press("tt+")
   _ = player.press(player.solution_keys())
   expect player.star() == '★'
@@ -573,7 +556,7 @@ fn Player.come_back_to_deal(edit self, deal: Deal) {
 // In levels 2 and 4, these two deals were made from different solutions.
 test "a puzzle stays helped if another deal brings back the same mobile and tray" {
   (level, deal, twin) = each((0, 0, 9), (1, 0, 28), (3, 12, 34))
-  var player = Player(level, deal)
+  var player = Player.dealt(level, deal)
   before = player.look()
   _ = player.press("tt")
   player.come_back_to_deal(twin)
@@ -582,22 +565,22 @@ test "a puzzle stays helped if another deal brings back the same mobile and tray
 }
 
 test "coming back to a different puzzle clears the help for good" {
-  var player = wings()
+  var player = Player(:wings)
   _ = player.press("tt")
-  player.come_back_to_deal(25)
-  if each(true, false) { player.come_back_to_deal(24) }
+  player.come_back_to_deal(Named.wings.deal + 1)
+  if each(true, false) { player.come_back_to_deal(Named.wings.deal) }
   expect player.hear(player.solution_keys()).contains("You balanced it!") and player.star() == '★'
 }
 
 test "a helped puzzle that comes around again by N can earn a full star" {
-  var player = Player(0)
+  var player = Player(:seesaw)
   _ = player.press("ttn")
-  while player.app.game.puzzle != levels.make_puzzle(0, 0) { _ = player.press("n") }
+  while player.app.game.puzzle != Named.seesaw.puzzle() { _ = player.press("n") }
   expect player.hear("3a1b").starts_with("You balanced it!") and player.star() == '★'
 }
 
 test "having every star takes twelve full ones, and an unhelped win" {
-  var player = Player(0)
+  var player = Player(:seesaw)
   _ = player.press("tt3a1b")
   for _ in 1..level_count {
     _ = player.press("\r")
@@ -610,7 +593,7 @@ test "having every star takes twelve full ones, and an unhelped win" {
 }
 
 test "the help key shows and hides the sums, which follow each move" {
-  var player = Player(0)
+  var player = Player(:seesaw)
   key = each("h", "H", "?")
   expect help_row(player.press(key)) == "Left: nothing = 0  =  Right: nothing = 0"
   expect help_row(player.press("1a3b")) == "Left: 1 × 1 = 1  <  Right: 3 × 3 = 9"
@@ -618,9 +601,8 @@ test "the help key shows and hides the sums, which follow each move" {
   expect help_row(player.press(key)) == ""
 }
 
-// This puzzle has a rod at 2 on the left, with hooks at 1 and 2, and then a hook at 2 on the right.
 test "the help is for the rod that was used last, or the one that Tab or an arrow selects" {
-  var player = Player(4)
+  var player = Player(:first_branch)
   lower = "Left: 1 × 1 = 1  <  Right: 2 × 2 = 4"
   expect help_row(player.press("h3c1a2b")) == lower
   key = each("\t", "\x1b[Z", "\x1b[A", "\x1b[B", "\x1b[C", "\x1b[D")
@@ -631,7 +613,7 @@ test "the help is for the rod that was used last, or the one that Tab or an arro
 
 // With two rods, the one before is also the one after, so this takes a puzzle with five.
 test "Tab, Right and Down go to the next rod, and Shift-Tab, Left and Up to the one before" {
-  var player = Player(11)
+  var player = Player(:crowded_fours)
   (key, order) = each(
     ("\t", [1, 2, 3, 4, 0]),
     ("\x1b[C", [1, 2, 3, 4, 0]),
@@ -647,14 +629,14 @@ test "Tab, Right and Down go to the next rod, and Shift-Tab, Left and Up to the 
 }
 
 test "the help names the side that dips, or says that the rod is level" {
-  var player = Player(0)
+  var player = Player(:seesaw)
   (keys, verdict) = each(("3a", Verdict.left_dips), ("3b", :right_dips), ("", :level))
   expect player.press("h{keys}").contains(verdict.words) and player.expect_true_help() == verdict
 }
 
 test "at every level, each rod's sums, verdict and colors are true as the hooks fill up" {
   set_time_limit(120s)
-  var player = Player(each(0..level_count))
+  var player = Player.dealt(each(0..level_count))
   _ = player.press("h")
   for hook, weight in player.app.game.puzzle.weights() {
     _ = player.press("{weight}{picture.hook_letter(hook)}")
@@ -670,7 +652,7 @@ test "at every level, each rod's sums, verdict and colors are true as the hooks 
 
 test "a window of any size either asks for room, or shows the whole game and its help" {
   set_time_limit(120s)
-  var player = Player(each(0..level_count))
+  var player = Player.dealt(each(0..level_count))
   _ = player.press("h")
   for hook, weight in player.app.game.puzzle.weights().reversed() {
     _ = player.press("{weight}{picture.hook_letter(hook)}")
@@ -694,14 +676,14 @@ test "a window of any size either asks for room, or shows the whole game and its
 }
 
 test "without the help, a rod is all one color, which is green only when it balances a load" {
-  var player = Player(0)
+  var player = Player(:seesaw)
   (keys, style) = each(("", palette.wood), ("3a", palette.tilted), ("3a1b", palette.level))
   _ = player.settle("hh{keys}")
   expect player.mobile().rods[0].colors == (style.color, style.color)
 }
 
 test "with 16 colors, bare, tilted and level rods and the help's two sides all differ" {
-  var player = wings()
+  var player = Player(:wings)
   player.color_support = :ansi16
   _ = player.settle("h8d")
   _ = player.expect_true_help()
@@ -715,7 +697,7 @@ test "with 16 colors, bare, tilted and level rods and the help's two sides all d
 
 test "16 colors change no character on the screen" (level: Level, deal: Deal, steps: List<Step>) {
   set_time_limit(120s)
-  var player = Player(level, deal)
+  var player = Player.dealt(level, deal)
   for step in steps.first_items(20) {
     screen = player.take_step(step)
     var basic = Player {
@@ -731,7 +713,7 @@ test "16 colors change no character on the screen" (level: Level, deal: Deal, st
 
 test "in every puzzle, the letters reach every hook and the sums fit the narrowest screen" {
   set_time_limit(120s)
-  var player = Player(each(0..level_count), each(0..levels.deal_count))
+  var player = Player.dealt(each(0..level_count), each(0..levels.deal_count))
   expect player.press("h" + player.solution_keys()).contains("You balanced it!")
   for _ in player.app.rods() {
     player.app.move_selection(1)
@@ -756,7 +738,7 @@ fn Player.expect_label_at(edit self, rod: Size, place: (Int, Int)) {
 }
 
 test "the help labels a lower rod once a weight hangs from it" {
-  var player = wings()
+  var player = Player(:wings)
   cases: List<(Text, List<Int?>)> = [
     ("h", [none, none, none]),
     ("4b", [none, 4, none]),
@@ -771,7 +753,7 @@ test "the help labels a lower rod once a weight hangs from it" {
 }
 
 test "the labels cost no star, and stay through the celebration" {
-  var player = wings()
+  var player = Player(:wings)
   _ = player.settle("h1a4b8d")
   player.expect_usual_labels([none, 5, 8])
   expect player.press("2c").contains("You balanced it!") and player.star() == '★'
@@ -785,7 +767,7 @@ test "the labels cost no star, and stay through the celebration" {
 }
 
 test "H shows and hides a label, and moves nothing" {
-  var player = wings()
+  var player = Player(:wings)
   before = player.settle("1a4b")
   player.expect_usual_labels([none, none, none])
   labeled = player.press("h")
@@ -801,7 +783,7 @@ test "H shows and hides a label, and moves nothing" {
 }
 
 test "a label follows a replaced weight, U and R, and doesn't count a picked weight" {
-  var player = wings()
+  var player = Player(:wings)
   cases: List<(Text, Int?)> = [("h1a4b8b", 9), ("u", 5), ("2", 5), ("r", none), ("u", 5)]
   for (keys, total) in cases {
     _ = player.settle(keys)
@@ -809,9 +791,8 @@ test "a label follows a replaced weight, U and R, and doesn't count a picked wei
   }
 }
 
-// The top rod has D and a rod, which has C and the rod with A and B.
 test "a label counts the weights on the rods further down" {
-  var player = Player(7, 0)
+  var player = Player(:stairs)
   expect player.solution_keys() == "3A1B4C8D"
   _ = player.settle("h4c")
   player.expect_usual_labels([none, 4, none])
@@ -820,13 +801,13 @@ test "a label counts the weights on the rods further down" {
 }
 
 test "a mobile with one rod has no label" {
-  var player = Player(0, each(0..levels.deal_count))
+  var player = Player.dealt(0, each(0..levels.deal_count))
   _ = player.settle("h{player.app.game.puzzle.weights()[0]}a")
   player.expect_usual_labels([none])
 }
 
 test "a label goes to the left of its string while a mark is in its place" {
-  var player = wings()
+  var player = Player(:wings)
   expect player.settle("h2c").contains("weighs 2 │")
   player.expect_label_at(2, (-9, 1))
   _ = player.settle("8d")
@@ -834,36 +815,33 @@ test "a label goes to the left of its string while a mark is in its place" {
 }
 
 test "a label doesn't sit midway between two strings" {
-  var player = wings()
+  var player = Player(:wings)
   screen = player.settle("h4a8b1c2d")
   expect screen.contains("weighs 12 │") and screen.contains("│ weighs 3")
   player.expect_label_at(1, (-10, 1))
   player.expect_label_at(2, usual_place)
 }
 
-// This puzzle of level 9 has a tray of 3, 4, 5, 6, 9 and 9.
-fn chimes() -> Player { Player(8, 28) }
-
 test "a label doesn't touch another string" {
-  var player = chimes()
+  var player = Player(:chimes)
   expect player.settle("h5b").contains("weighs 5 │")
   player.expect_label_at(1, (-9, 2))
 }
 
 test "in a crowded mobile, a label climbs its string until it has room" {
-  (level, deal, keys, rod, place) = each(
-    (11, 4, "1b9c9d6e2f", 3, (2, 2)),
-    (11, 0, "4a4c3d9e8g", 2, (-9, 2)),
-    (11, 15, "5a9b2d3e3g", 2, (2, 3)),
-    (8, 11, "3b4c5d2e6f", 1, (-9, 3)),
+  (named, keys, rod, place) = each(
+    (Named.crowded_ones, "1b9c9d6e2f", 3, (2, 2)),
+    (:crowded_fours, "4a4c3d9e8g", 2, (-9, 2)),
+    (:crowded_threes, "5a9b2d3e3g", 2, (2, 3)),
+    (:crowded_chimes, "3b4c5d2e6f", 1, (-9, 3)),
   )
-  var player = Player(level, deal)
+  var player = Player(named)
   _ = player.settle("h{keys}")
   player.expect_label_at(rod, place)
 }
 
 test "a label that the window's edge would cut short takes two rows, if its left is full" {
-  var player = Player(11, 0)
+  var player = Player(:crowded_fours)
   rows = air_rows(player.settle("h3a2b9c8e4f9g"))
   player.expect_label_at(4, (2, 2))
   expect rows[7].ends_with("│ weighs") and rows[8].ends_with("│ 13")
@@ -871,7 +849,7 @@ test "a label that the window's edge would cut short takes two rows, if its left
 
 test "at every level, H adds true labels and changes nothing else, in each frame of a swing" {
   set_time_limit(120s)
-  var player = Player(each(4..level_count))
+  var player = Player.dealt(each(4..level_count))
   for hook, weight in player.app.game.puzzle.weights() {
     _ = player.press("{weight}{picture.hook_letter(hook)}")
     for _ in 0..=swing.swing_frames {
@@ -885,7 +863,7 @@ test "at every level, H adds true labels and changes nothing else, in each frame
 }
 
 test "a label keeps its place beside the string in a larger window" {
-  var player = wings()
+  var player = Player(:wings)
   _ = player.press("h1a4b")
   _ = player.resize((120, 40))
   _ = player.settle()
@@ -893,7 +871,7 @@ test "a label keeps its place beside the string in a larger window" {
 }
 
 test "a win brings a banner and confetti, which clears away" {
-  var player = Player(0)
+  var player = Player(:seesaw)
   expect player.press("3a1b").contains(banner_top)
   player.skip(40)
   expect player.look().contains("◆")
@@ -904,14 +882,14 @@ test "a win brings a banner and confetti, which clears away" {
 }
 
 test "there's no party for a wrong arrangement, or once a weight is taken down" {
-  var player = Player(0)
+  var player = Player(:seesaw)
   _ = player.press(each("1a3b", "3a1bb"))
   player.skip(40)
   expect not player.look().contains(banner_top) and not player.look().contains("◆")
 }
 
 test "there's no party and no star if the top rod is level and a lower one isn't" {
-  var player = Player(4)
+  var player = Player(:first_branch)
   _ = player.press("3c1a2b")
   player.skip(40)
   expect player.dips() == [none, :right]
@@ -920,7 +898,7 @@ test "there's no party and no star if the top rod is level and a lower one isn't
 }
 
 test "it takes two Qs in a row to quit" {
-  var player = Player(0)
+  var player = Player(:seesaw)
   expect player.press("q").contains("Press Q again") and not player.session.has_quit()
   expect player.press("1q").contains("Press Q again") and not player.session.has_quit()
   _ = player.press("Q")
@@ -928,7 +906,7 @@ test "it takes two Qs in a row to quit" {
 }
 
 test "a small window says when Q was pressed once, and a second Q quits" {
-  var player = Player(6, size: (60, 20))
+  var player = Player(:other_wings, size: (60, 20))
   message = player.look()
   expect player.press("q").contains("Press Q again to quit")
   expect player.press("r") == message and not message.contains("Press Q again")
@@ -939,7 +917,7 @@ test "a small window says when Q was pressed once, and a second Q quits" {
 
 test "each key cancels a first Q in a small window just as it does in a large one" {
   key = each(every_key())
-  var small = Player(0, size: (60, 20)), large = Player(0)
+  var small = Player(:seesaw, size: (60, 20)), large = Player(:seesaw)
   expect small.press("q{key}").contains("Press Q again")
     == large.press("q{key}").contains("Press Q again")
   _ = (small.press("q"), large.press("q"))
@@ -972,7 +950,7 @@ test "whatever is pressed, each weight is on the screen once, and the rods and t
   steps: List<Step>,
 ) {
   set_time_limit(120s)
-  var player = Player(level, deal)
+  var player = Player.dealt(level, deal)
   for step in steps.first_items(40) {
     screen = player.take_step(step)
     weights = player.app.game.puzzle.weights()
@@ -1002,7 +980,7 @@ const least_rows: [Int; level_count] = [14, 14, 14, 14, 19, 19, 19, 24, 19, 24, 
 test "every deal hangs from the ceiling, with its level and stars, in the windows that it fits" {
   set_time_limit(300s)
   level = each(0..level_count)
-  var player = Player(level, each(0..levels.deal_count))
+  var player = Player.dealt(level, each(0..levels.deal_count))
   _ = player.press(player.solution_keys())
 
   // The widest puzzles have 14 marks between their outermost hooks, and need 75 columns.
@@ -1020,7 +998,7 @@ test "every deal hangs from the ceiling, with its level and stars, in the window
 test "the ceiling can be read wherever the string meets it" {
   set_time_limit(120s)
   level = each(0..level_count)
-  var player = Player(level)
+  var player = Player.dealt(level)
   _ = player.press(player.solution_keys())
   for columns in [72, 73, 80, 133] {
     for string_column in 0..columns {
@@ -1122,7 +1100,7 @@ fn every_key() -> List<Text> {
 
 test "each key does what a plain version of the game does, however the terminal sends it" {
   set_time_limit(120s)
-  var player = Player(each(0, 6, 11))
+  var player = Player(each(Named.seesaw, :other_wings, :crowded_fours))
   var model = player.start_model()
 
   // This plays to the middle of a puzzle, to a nudge, to a told move, or to a win.
@@ -1144,7 +1122,7 @@ test "the screen agrees with a plain version of the game after any moves" (
   moves: List<Move>,
 ) {
   set_time_limit(120s)
-  var player = Player(level, deal)
+  var player = Player.dealt(level, deal)
   var model = player.start_model()
   for move in moves.first_items(30) {
     for key in player.keys_for(move) { player.press_with(edit model, key) }
@@ -1159,7 +1137,7 @@ test "the screen agrees with a plain version of the game as the window shrinks a
   moves: List<(Move, u8)>,
 ) {
   set_time_limit(120s)
-  var player = Player(level, deal)
+  var player = Player.dealt(level, deal)
   var model = player.start_model()
   for (move, choice) in moves.first_items(15) {
     for key in player.keys_for(move) {
@@ -1195,7 +1173,7 @@ test "doing just what a told move says makes that move, whatever has been picked
   afterward: List<Step>,
 ) {
   set_time_limit(120s)
-  var player = Player(level, deal)
+  var player = Player.dealt(level, deal)
   for (slot, hook) in hangs.first_items(10) { _ = player.take_step(:hang(slot, hook)) }
   _ = player.press("tt")
   for step in afterward.first_items(2) { _ = player.take_step(step) }

@@ -10,13 +10,19 @@ import ../swing
 import ../view
 import ./model { Model }
 import ./plain { heavier_side, labels_due, multiplication }
+import ./puzzles { Named }
 import ./reading { SeenMobile, read_mobile }
 import ./screen { banner_top, help_row, prompt_row, read_top, tray, weights_in }
 
 pub data Player { app: App, session: ui.Session, color_support: ColorSupport = :ansi256 }
 
-pub fn Player.new(level: Level, deal: Deal = 0, size: (Int, Int) = (80, 24)) -> Player {
+// This is for a test that tries many puzzles. One that needs a certain puzzle gives its name.
+pub fn Player.dealt(level: Level, deal: Deal = 0, size: (Int, Int) = (80, 24)) -> Player {
   Player { app: App.new(level, deal), session: ui.Session.new(size) }
+}
+
+pub fn Player.new(named: Named, size: (Int, Int) = (80, 24)) -> Player {
+  Player.dealt(named.level, named.deal, size)
 }
 
 fn Player.render(edit self) -> Frame {
