@@ -3,9 +3,9 @@ import sockets { FakeSignals }
 import system { FakeEnv, FakeLog, FakeStdin, FakeStdout }
 import unix { FakeTerminal }
 import extra/tui { Color, Style }
+import ./helpers/moves { Move, solution_keys }
 import ./helpers/puzzles { Named }
 import ./levels { Deal, Level }
-import ./picture { hook_letter }
 
 with Env = FakeEnv.new(),
   Log = FakeLog.new(),
@@ -116,26 +116,17 @@ test "with 256 colors, the game has its mid-tones" {
     == Set.of([Color.usual] + mid_tones.map(number => Color.numbered(u8(number))))
 }
 
-// Q comes with another key, so that two in a row don't end the run.
-const any_keys = [
-  "1", "2", "3", "4", "5", "6", "7", "8", "9", "a", "b", "c", "d", "e", "f", "g", "h", "t", "u",
-  "r", "n", "+", "-", "\t", "\r", "zq",
-]
-
 test "with 16 colors, nothing is drawn in any other, whatever is pressed in whichever puzzle" (
   level: Level,
   deal: Deal,
   wins_first: Bool,
   is_small: Bool,
-  choices: List<u8>,
+  moves: List<Move>,
 ) {
   set_time_limit(120s)
-  var opening = "+".repeat(level)
-  for hook, entry in levels.make_puzzle(level, deal).solution {
-    if wins_first and entry is some(weight) { opening.add("{weight}{hook_letter(hook)}") }
-  }
-
+  puzzle = levels.make_puzzle(level, deal)
+  opening = "+".repeat(level) + if wins_first { solution_keys(puzzle) } else { "" }
   if is_small { Terminal.after(10s, 60, 20) }
-  keys = choices.first_items(12).map(choice => Text(any_keys[choice % any_keys.size]))
+  keys = moves.first_items(12).map(move => move.keys(puzzle).join(""))
   expect styles_sent("xterm", deal, [opening] + keys).all(style => is_listed(style))
 }

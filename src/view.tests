@@ -2,6 +2,7 @@
 import ./levels { Deal, Level, level_count }
 import ./mobile { Side, Weight }
 import ./helpers/model { Model }
+import ./helpers/moves { Move, Slot, every_key, hang_keys, usual_spelling }
 import ./helpers/plain { has_greater_share }
 import ./helpers/player { Player, Verdict }
 import ./helpers/puzzles { Named }
@@ -112,9 +113,7 @@ test "at every level, a rod at rest never dips less for a greater share" {
   var moves = List<Text>()
   for start in 0..hook_count {
     moves.push("r")
-    for at, weight in weights {
-      moves.push("{weight}{picture.hook_letter((start + at) % hook_count)}")
-    }
+    for at, weight in weights { moves.push(hang_keys(weight, (start + at) % hook_count)) }
   }
 
   player.expect_dips_in_order(moves)
@@ -134,7 +133,7 @@ test "a rod at rest never dips less for a greater share, in any puzzle and windo
   var player = Player.dealt(level, deal, (columns, rows))
   (weights, hook_count) = (player.app.game.puzzle.weights(), player.app.game.hung.size)
   player.expect_dips_in_order(moves.map(((slot, hook)) => {
-    "{weights[slot % weights.size]}{picture.hook_letter(hook % hook_count)}"
+    hang_keys(weights[slot % weights.size], hook % hook_count)
   }))
 }
 
@@ -289,7 +288,7 @@ test "at every level, the rods dip truly within a fifth of a second of each move
   weights = player.app.game.puzzle.weights()
 
   // This fills the hooks in the tray's order, and then empties them, which swings rods both ways.
-  moves = List.filled_by(weights.size, at => "{weights[at]}{picture.hook_letter(at)}")
+  moves = List.filled_by(weights.size, at => hang_keys(weights[at], at))
     + List.filled_by(weights.size, at => "{picture.hook_letter(at)}")
   for keys in moves + [player.solution_keys()] {
     _ = player.press(keys)
@@ -639,7 +638,7 @@ test "at every level, each rod's sums, verdict and colors are true as the hooks 
   var player = Player.dealt(each(0..level_count))
   _ = player.press("h")
   for hook, weight in player.app.game.puzzle.weights() {
-    _ = player.press("{weight}{picture.hook_letter(hook)}")
+    _ = player.press(hang_keys(weight, hook))
     for _ in player.app.rods() {
       screen = player.press("\t")
       verdict = player.expect_true_help()
@@ -655,7 +654,7 @@ test "a window of any size either asks for room, or shows the whole game and its
   var player = Player.dealt(each(0..level_count))
   _ = player.press("h")
   for hook, weight in player.app.game.puzzle.weights().reversed() {
-    _ = player.press("{weight}{picture.hook_letter(hook)}")
+    _ = player.press(hang_keys(weight, hook))
   }
 
   _ = player.settle()
@@ -695,17 +694,13 @@ test "with 16 colors, bare, tilted and level rods and the help's two sides all d
   expect player.mobile().rods[0].colors == (:green, :green)
 }
 
-test "16 colors change no character on the screen" (level: Level, deal: Deal, steps: List<Step>) {
+test "16 colors change no character on the screen" (level: Level, deal: Deal, moves: List<Move>) {
   set_time_limit(120s)
   var player = Player.dealt(level, deal)
-  for step in steps.first_items(20) {
-    screen = player.take_step(step)
-    var basic = Player {
-      app: player.app,
-      session: ui.Session.new((80, 24)),
-      color_support: :ansi16,
-    }
-
+  for move in moves.first_items(35) {
+    screen = player.play(move)
+    var basic = player.branch()
+    basic.color_support = :ansi16
     expect basic.look() == screen
     if basic.app.shows_help { _ = basic.expect_true_help() }
   }
@@ -851,7 +846,7 @@ test "at every level, H adds true labels and changes nothing else, in each frame
   set_time_limit(120s)
   var player = Player.dealt(each(4..level_count))
   for hook, weight in player.app.game.puzzle.weights() {
-    _ = player.press("{weight}{picture.hook_letter(hook)}")
+    _ = player.press(hang_keys(weight, hook))
     for _ in 0..=swing.swing_frames {
       bare = air_rows(player.look())
       _ = player.press("h")
@@ -924,35 +919,15 @@ test "each key cancels a first Q in a small window just as it does in a large on
   expect small.session.has_quit() == large.session.has_quit()
 }
 
-type Slot = Int where 0 <= it < 7
-type Step = hang(Slot, Slot) | pick(Weight) | use_hook(Slot) | other(u8) | character(Char) | pause
-
-const other_keys = ["h", "\t", "\x1b[D", "\r", "\x7f", "r", "n", "+", "-", "q", "t", "u"]
-
-fn Player.take_step(edit self, step: Step) -> Text {
-  weights = @app.game.puzzle.weights()
-  match step {
-    :hang(slot, hook) => @press("{weights[slot % weights.size]}{picture.hook_letter(hook)}")
-    :pick(weight) => @press("{weight}")
-    :use_hook(hook) => @press("{picture.hook_letter(hook)}")
-    :other(choice) => @press(other_keys[choice % other_keys.size])
-    :character(char) => @press("{char}")
-    :pause => {
-      @session.advance(swing.frame_time)
-      @look()
-    }
-  }
-}
-
 test "whatever is pressed, each weight is on the screen once, and the rods and the help are true" (
   level: Level,
   deal: Deal,
-  steps: List<Step>,
+  moves: List<Move>,
 ) {
   set_time_limit(120s)
   var player = Player.dealt(level, deal)
-  for step in steps.first_items(40) {
-    screen = player.take_step(step)
+  for move in moves.first_items(70) {
+    screen = player.play(move)
     weights = player.app.game.puzzle.weights()
     for weight in 1..=9 {
       expect screen.count("▐ {weight} ▌") == weights.count(other => other == weight)
@@ -1009,9 +984,6 @@ test "the ceiling can be read wherever the string meets it" {
   }
 }
 
-// Random keys hardly ever win, so `solve` does.
-type Move = hang(Slot, Slot) | solve | tip | told_move | undo | key(u8)
-
 // These are on both sides of the sizes at which the puzzles stop fitting.
 const windows: [(Int, Int); 8] = [
   (80, 24),
@@ -1023,45 +995,6 @@ const windows: [(Int, Int); 8] = [
   (80, 18),
   (80, 19),
 ]
-
-const model_keys = [
-  "1", "2", "3", "4", "5", "6", "7", "8", "9", "a", "b", "c", "d", "e", "f", "g", "h", "?", "\t",
-  "\x1b[Z", "\x1b[A", "\x1b[B", "\x1b[C", "\x1b[D", "\x1b", "\x7f", "\r", "r", "n", "+", "-", "z",
-  "t", "u",
-]
-
-fn Player.keys_for(self, move: Move) -> List<Text> {
-  weights = @app.game.puzzle.weights()
-  match move {
-    :hang(slot, hook) => ["{weights[slot % weights.size]}", "{Char(u8(Int('a') + hook))}"]
-    :solve => "r{@solution_keys().lower_ascii()}".char_list().map(char => "{char}")
-    :tip => ["t"]
-    :told_move => ["t", "t"]
-    :undo => ["u"]
-    :key(choice) => [model_keys[choice % model_keys.size]]
-  }
-}
-
-// Terminals don't all send the same bytes for a key, and some keys work with or without Shift. Each
-// pair has another spelling of a key, and then the one that the model knows.
-const other_spellings: List<(Text, Text)> = [
-  ("\x08", "\x7f"),
-  ("\x1bOM", "\r"),
-  ("\x1bOA", "\x1b[A"),
-  ("\x1bOB", "\x1b[B"),
-  ("\x1bOC", "\x1b[C"),
-  ("\x1bOD", "\x1b[D"),
-  ("=", "+"),
-  ("_", "-"),
-]
-
-fn usual_spelling(key: Str) -> Text {
-  for (other, usual) in other_spellings {
-    if key == other { return usual }
-  }
-
-  if key.size == 1 { key.lower_ascii() } else { key }
-}
 
 // Presses a key in the game and in the model, and expects the screen to show what the model has.
 // The window has the size `window` just for that key, and is read at 80 by 24.
@@ -1089,15 +1022,6 @@ fn Player.start_model(edit self) -> Model {
   model
 }
 
-// The model leaves out Ctrl-C and Ctrl-Z, which end or suspend the program.
-fn every_key() -> List<Text> {
-  var keys = List.filled_by(128, byte => "{Char(u8(byte))}")
-  keys.retain(key => key != "\x03" and key != "\x1a")
-  for key in model_keys { keys.push_unique(key) }
-  for (key, _) in other_spellings { keys.push_unique(key) }
-  keys
-}
-
 test "each key does what a plain version of the game does, however the terminal sends it" {
   set_time_limit(120s)
   var player = Player(each(Named.seesaw, :other_wings, :crowded_fours))
@@ -1110,7 +1034,7 @@ test "each key does what a plain version of the game does, however the terminal 
   // No puzzle fits the second window, and only those with one rod fit the third.
   window = each((80, 24), (60, 20), (80, 18))
   for key in every_key() {
-    var branch = Player { app: player.app, session: ui.Session.new((80, 24)) }
+    var branch = player.branch()
     var expected = copy model
     branch.press_with(edit expected, key, window)
   }
@@ -1124,8 +1048,8 @@ test "the screen agrees with a plain version of the game after any moves" (
   set_time_limit(120s)
   var player = Player.dealt(level, deal)
   var model = player.start_model()
-  for move in moves.first_items(30) {
-    for key in player.keys_for(move) { player.press_with(edit model, key) }
+  for move in moves.first_items(55) {
+    for key in move.keys(player.app.game.puzzle) { player.press_with(edit model, key) }
   }
 
   expect player.read_screen() == model.on_screen()
@@ -1139,8 +1063,8 @@ test "the screen agrees with a plain version of the game as the window shrinks a
   set_time_limit(120s)
   var player = Player.dealt(level, deal)
   var model = player.start_model()
-  for (move, choice) in moves.first_items(15) {
-    for key in player.keys_for(move) {
+  for (move, choice) in moves.first_items(28) {
+    for key in move.keys(player.app.game.puzzle) {
       player.press_with(edit model, key, windows[choice % windows.size])
     }
   }
@@ -1170,17 +1094,17 @@ test "doing just what a told move says makes that move, whatever has been picked
   level: Level,
   deal: Deal,
   hangs: List<(Slot, Slot)>,
-  afterward: List<Step>,
+  afterward: List<Move>,
 ) {
   set_time_limit(120s)
   var player = Player.dealt(level, deal)
-  for (slot, hook) in hangs.first_items(10) { _ = player.take_step(:hang(slot, hook)) }
+  for (slot, hook) in hangs.first_items(10) { _ = player.play(:hang(slot, hook)) }
   _ = player.press("tt")
-  for step in afterward.first_items(2) { _ = player.take_step(step) }
+  for move in afterward.first_items(2) { _ = player.play(move) }
 
   // Z ends any passing reply.
   for typed in ["z"] + player.app.game.puzzle.weights().map(weight => "{weight}z") {
-    var child = Player { app: player.app, session: ui.Session.new((80, 24)) }
+    var child = player.branch()
     said = tip_on(child.press(typed)) else continue
     if said.contains("Think about") { continue }
 

@@ -5,10 +5,10 @@ import extra/tui { Frame }
 import ../app { App }
 import ../levels { Deal, Level }
 import ../mobile { Side }
-import ../picture
 import ../swing
 import ../view
 import ./model { Model }
+import ./moves { Move, solution_keys }
 import ./plain { heavier_side, labels_due, multiplication }
 import ./puzzles { Named }
 import ./reading { SeenMobile, read_mobile }
@@ -24,6 +24,9 @@ pub fn Player.dealt(level: Level, deal: Deal = 0, size: (Int, Int) = (80, 24)) -
 pub fn Player.new(named: Named, size: (Int, Int) = (80, 24)) -> Player {
   Player.dealt(named.level, named.deal, size)
 }
+
+// Returns a player who carries on from here in an 80 by 24 window, and leaves this one as it is.
+pub fn Player.branch(self) -> Player { Player { app: @app, session: ui.Session.new((80, 24)) } }
 
 fn Player.render(edit self) -> Frame {
   @session.render((edit provider) => with ui.View = edit provider {
@@ -60,20 +63,19 @@ pub fn Player.settle(edit self, typed: Str = "", skips_swing: Bool = false) -> T
   @look()
 }
 
+// Returns the screen just after a random move. A pause lasts for one frame.
+pub fn Player.play(edit self, move: Move) -> Text {
+  if move is :pause { @session.advance(swing.frame_time) }
+  @press(move.keys(@app.game.puzzle).join(""))
+}
+
+// Returns the keys that solve the puzzle on the screen.
+pub fn Player.solution_keys(self) -> Text { solution_keys(@app.game.puzzle) }
+
 // Returns the screen in a window of this size.
 pub fn Player.resize(edit self, size: (Int, Int)) -> Text {
   @session.resize(size)
   @look()
-}
-
-// Returns the keys that solve the puzzle on the screen.
-pub fn Player.solution_keys(self) -> Text {
-  var typed = ""
-  for hook, entry in @app.game.puzzle.solution {
-    if entry is some(weight) { typed.add("{weight}{picture.hook_letter(hook)}") }
-  }
-
-  typed
 }
 
 // The mobile is between the ceiling and the help. This expects the help to add only labels to it.
