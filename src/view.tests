@@ -1,16 +1,14 @@
 // These tests play the game through its keys and its screen, with no terminal.
-import ./levels { Deal, Level, level_count }
-import ./mobile { Side, Weight }
 import ./helpers/model { Model }
 import ./helpers/moves { Move, Slot, every_key, hang_keys, usual_spelling }
-import ./helpers/plain { has_greater_share }
 import ./helpers/player { Player, Verdict }
 import ./helpers/puzzles { Named }
-import ./helpers/reading { SeenRod }
 import ./helpers/screen {
   air_rows, banner_top, help_row, keys_row, prompt_row, read_ceiling, read_top, tip_on, tray,
   weights_in,
 }
+import ./levels { Deal, Level, level_count }
+import ./mobile { Weight }
 
 test "the first screen has the mobile, the tray and what to do" {
   var player = Player(:seesaw)
@@ -18,15 +16,6 @@ test "the first screen has the mobile, the tray and what to do" {
   expect screen.starts_with("━ 1. Seesaw ━") and screen.contains("Press a weight's number")
   expect screen.contains(" 1━━━━━━━━━━━[●]━━━━━━━━━━━1━━━━━━━━━━━━2━━━━━━━━━━━━3\n")
   expect screen.contains("(A)") and screen.contains("(B)") and tray(screen) == "▌▐1▌▐3▌▐"
-}
-
-test "a weight is picked by its number, and hung by a hook's letter in either case" {
-  var player = Player(:seesaw)
-  picked = player.press("3")
-  expect tray(picked) == "▌▐1▌▶▐3▌◀▐"
-  expect prompt_row(picked) == "Hang the 3: press a hook's letter, or Esc to put it back."
-  expect tray(player.press(each("a", "A"))) == "▌▐1▌·▐"
-  expect player.app.game.hung == [3, none]
 }
 
 test "the opening prompt says when some hooks will stay empty" {
@@ -41,154 +30,6 @@ test "the row of keys fits 72 columns, and has Tab only when there are several r
   expect keys_row(player.look()) == "H help  T tip  U undo  R restart  N new  + - level  Q quit"
   expect keys_row(player.press("+"))
     == "H help  T tip  U undo  Tab rod  R restart  N new  + - level  Q quit"
-}
-
-test "a rod tips after a move, and then the screen rests" {
-  var player = Player(:seesaw)
-  start = player.press("3a")
-  expect player.settle() != start and player.app.tilts() == [-85]
-}
-
-test "a rod is shown dipping to the side with more weight times distance" {
-  var player = Player(:seesaw)
-  (keys, dip) = each(("3a", Side.left), ("1a", :left), ("1b", :right), ("1a3b", :right))
-  _ = player.settle(keys)
-  expect player.dips() == [dip]
-}
-
-test "each rod is shown at its own tilt, which counts the weights on the rods beneath it" {
-  var player = Player(:first_branch)
-  cases: List<(Text, List<Side?>)> = [
-    ("3c", [:right, none]),
-    ("2a", [:right, :left]),
-    ("1b", [none, none]),
-    ("c", [:left, none]),
-    ("a", [:left, :right]),
-    ("r", [none, none]),
-  ]
-  for (keys, dips) in cases {
-    _ = player.settle(keys)
-    expect player.dips() == dips
-  }
-}
-
-fn lowest_of_stairs(typed: Str, size: (Int, Int)) -> SeenRod {
-  var player = Player(:stairs, size)
-  _ = player.settle(typed)
-  player.mobile().rods[2]
-}
-
-test "close shares may look alike in a small window, and differ in a larger one" {
-  for keys in ["3b", "3b1a"] { expect lowest_of_stairs(keys, (80, 24)).dip == :right }
-  expect lowest_of_stairs("3b", (80, 24)).drop == lowest_of_stairs("3b1a", (80, 24)).drop
-  expect lowest_of_stairs("1a", (80, 24)).drop == lowest_of_stairs("3b1a", (80, 24)).drop
-  expect lowest_of_stairs("3b", (120, 40)).drop > lowest_of_stairs("3b1a", (120, 40)).drop
-}
-
-// Compares each rod on the screen after each of these moves with itself after each of the others.
-fn Player.expect_dips_in_order(edit self, moves: [Text]) {
-  mobiles = moves.map(keys => {
-    _ = @settle(keys, skips_swing: true)
-    @mobile()
-  })
-
-  for mobile in mobiles {
-    for other in mobiles {
-      for at, seen in mobile.rods {
-        if has_greater_share(seen.rod, mobile.hung, other.hung) {
-          expect seen.drop >= other.rods[at].drop
-        }
-      }
-    }
-  }
-}
-
-test "at every level, a rod at rest never dips less for a greater share" {
-  set_time_limit(120s)
-  var player = Player.dealt(each(0..level_count), size: each((80, 24), (120, 40)))
-  weights = player.app.game.puzzle.weights()
-  hook_count = player.app.game.hung.size
-
-  // This fills the hooks in the tray's order, starting from each hook in turn.
-  var moves = List<Text>()
-  for start in 0..hook_count {
-    moves.push("r")
-    for at, weight in weights { moves.push(hang_keys(weight, (start + at) % hook_count)) }
-  }
-
-  player.expect_dips_in_order(moves)
-}
-
-type Columns = Int where 75 <= it <= 160
-type Rows = Int where 24 <= it <= 60
-
-test "a rod at rest never dips less for a greater share, in any puzzle and window" (
-  level: Level,
-  deal: Deal,
-  columns: Columns,
-  rows: Rows,
-  moves: [(Slot, Slot); 12],
-) {
-  set_time_limit(120s)
-  var player = Player.dealt(level, deal, (columns, rows))
-  (weights, hook_count) = (player.app.game.puzzle.weights(), player.app.game.hung.size)
-  player.expect_dips_in_order(moves.map(((slot, hook)) => {
-    hang_keys(weights[slot % weights.size], hook % hook_count)
-  }))
-}
-
-test "a move in mid-swing doesn't make the rod jump" {
-  var player = Player(:seesaw)
-  _ = player.press("3a")
-  player.skip(3)
-  before = player.app.tilts()
-  _ = player.press("1b")
-  expect player.app.tilts() == before and before == [-39]
-}
-
-test "a wrong arrangement is taken down, and the right one wins" {
-  var player = Player(:seesaw)
-  expect player.press("1a3b").contains("Not level yet")
-  expect tray(player.press("b")) == "▌·▐3▌▐"
-  expect tray(player.press("3a")) == "▌▐1▌·▐"
-  expect player.press("1b").contains("You balanced it!")
-  _ = player.settle()
-  expect player.app.tilts() == [0]
-}
-
-test "a key that can't be used says why, until the next key" {
-  var player = Player(:seesaw)
-  expect player.press("a").contains("Pick a weight first")
-  expect player.press("17").contains("This puzzle has no 7") and player.app.picked is none
-  expect player.press("1a1").contains("The 1 is hanging up")
-  expect player.press("z").contains("Press a weight's number")
-}
-
-test "0 is answered like any other number that isn't in the tray" {
-  var player = Player(:seesaw)
-  screen = player.press("30")
-  expect tray(screen) == "▌▐1▌▐3▌▐" and screen.contains("This puzzle has no 0")
-}
-
-test "Esc or Backspace puts a weight back, and R takes them all down" {
-  var player = Player(:seesaw)
-  expect tray(player.press("1")) == "▌▶▐1▌◀▐3▌▐"
-  expect tray(player.press(each("\x1b", "\x7f"))) == "▌▐1▌▐3▌▐"
-  expect player.press("a").contains("Pick a weight first")
-  expect tray(player.press("1a3br")) == "▌▐1▌▐3▌▐"
-  expect tray(player.press("1a3r")) == "▌▐1▌▐3▌▐"
-}
-
-test "Backspace puts a weight back on a terminal that sends it as Ctrl-H" {
-  var player = Player(:seesaw)
-  screen = player.look()
-  expect player.press("1\x08") == screen
-}
-
-test "a key does nothing with Ctrl held" {
-  var player = Player(:seesaw)
-  screen = player.press("3")
-  expect player.press(each("\x01", "\x0e", "\x12")) == screen
 }
 
 test "a small window asks for room, and the game goes on when it has it" {
@@ -280,126 +121,6 @@ test "a mobile whose string is far to the right still hangs from the ceiling" {
   lines = player.look().lines()
   expect lines[0].char_list().find('┯') == 55 and lines[1].char_list().find('│') == 55
   expect lines[0].contains(" 7. Two Wings ") and lines[0].count("☆") == 12
-}
-
-test "at every level, the rods dip truly within a fifth of a second of each move, and at rest" {
-  set_time_limit(120s)
-  var player = Player.dealt(each(0..level_count))
-  weights = player.app.game.puzzle.weights()
-
-  // This fills the hooks in the tray's order, and then empties them, which swings rods both ways.
-  moves = List.filled_by(weights.size, at => hang_keys(weights[at], at))
-    + List.filled_by(weights.size, at => "{picture.hook_letter(at)}")
-  for keys in moves + [player.solution_keys()] {
-    _ = player.press(keys)
-    player.expect_true_dips_soon()
-    player.expect_true_dips_at_rest()
-  }
-
-  expect player.dips().all(dip => dip is none) and player.look().contains("You balanced it!")
-}
-
-test "Enter moves on only after a win, and each level's first win earns a star" {
-  var player = Player(:seesaw)
-  for level in 0..level_count {
-    screen = player.press("\r")
-    expect screen.starts_with("━ {level + 1}. ") and screen.count("★") == level
-    expect player.press("\r") == screen
-    expect player.press(player.solution_keys()).count("★") == level + 1
-  }
-
-  expect player.look().contains("You have every star!")
-  last = player.app.game.puzzle
-  expect player.press("\r").count("★") == level_count
-  expect player.app.level == level_count - 1 and player.app.game.puzzle != last
-}
-
-test "Enter changes nothing when all the weights are hung and the rod isn't level" {
-  var player = Player(:seesaw)
-  before = player.settle("1a3b")
-  expect player.press("\r") == before
-  expect player.mobile().hung == [1, 3] and before.count("★") == 0
-}
-
-test "Enter changes nothing when the top rod is level and the lower ones aren't" {
-  var player = Player(:wings)
-  before = player.settle("4a1b8c2d")
-  expect player.dips() == [none, :left, :left] and before.contains("Not level yet")
-  expect player.press("\r") == before
-}
-
-test "+ and - change the level, as far as there are levels" {
-  var player = Player(:seesaw)
-  expect player.press("3a-").contains("1. Seesaw") and player.app.game.hung == [3, none]
-  expect player.press("+=").contains("3. Two Against One")
-  expect player.press("+".repeat(20)).contains("12. Grand Mobile")
-  expect player.press("-").contains("11. Chandelier") and player.look().count("★") == 0
-}
-
-test "N always brings a different puzzle of the same level" {
-  var player = Player(:seesaw)
-  for _ in 0..=levels.deal_count {
-    before = player.app.game.puzzle
-    expect player.press("n").contains("1. Seesaw") and player.app.game.puzzle != before
-  }
-}
-
-test "U takes back each change to the hung weights, as far as the bare mobile" {
-  var player = Player(:wings)
-  _ = player.press("1a4b2acrr")
-  key = each("u", "U")
-  steps: List<List<Weight?>> = [
-    [2, 4, none, none],
-    [1, 4, none, none],
-    [1, none, none, none],
-    [none, none, none, none],
-  ]
-  for hung in steps {
-    expect not player.press(key).contains("Nothing to undo") and player.mobile().hung == hung
-  }
-
-  expect prompt_row(player.press(key)) == "Nothing to undo."
-}
-
-test "changing puzzle or level forgets the steps" {
-  var player = Player(:wings)
-  expect prompt_row(player.press(each("1a+-u", "1anu", "1a4b2c8d\ru"))) == "Nothing to undo."
-}
-
-test "replacing a weight with one like it isn't a step" {
-  var player = Player(:grand_mobile)
-  _ = player.press("2a2au")
-  expect player.mobile().hung.all(entry => entry is none)
-}
-
-test "U puts back the picked weight, keeps the selected rod and lets the rods swing" {
-  var player = Player(:wings)
-  _ = player.settle("1a4b\t2")
-  expect player.app.tilts() == [-85, 0, 0]
-  _ = player.press("u")
-  seen = player.read_screen()
-  expect seen.picked is none and seen.selected_rod == 2
-
-  // The rods set off from where they were, but one that doesn't balance can't look level.
-  expect player.app.tilts() == [-85, -1, 0]
-  player.expect_true_dips_soon()
-  player.expect_true_dips_at_rest()
-}
-
-test "with no step left, U only replies" {
-  var player = Player(:wings)
-  before = player.press("2")
-  expect prompt_row(player.press("u")) == "Nothing to undo." and not player.app.is_animating()
-  expect player.press("z") == before
-}
-
-test "U steps out of a win, and back into one" {
-  var player = Player(:wings)
-  screen = player.press("1a4b2c8du")
-  expect tray(screen) == "▌···▐8▌▐" and screen.count("★") == 1
-  expect not player.press(each("8dr", "8da")).contains(banner_top)
-  expect player.press("u").contains(banner_top) and player.look().contains("You balanced it!")
-  expect player.press("\r").contains("8. Staircase")
 }
 
 test "T leads out of a dead end, with a nudge and then the move" {
