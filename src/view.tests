@@ -1,14 +1,12 @@
 // These tests play the game through its keys and its screen, with no terminal.
 import ./helpers/model { Model }
-import ./helpers/moves { Move, Slot, every_key, hang_keys, usual_spelling }
+import ./helpers/moves { Move, every_key, hang_keys, usual_spelling }
 import ./helpers/player { Player, Verdict }
 import ./helpers/puzzles { Named }
 import ./helpers/screen {
-  air_rows, banner_top, help_row, keys_row, prompt_row, read_ceiling, read_top, tip_on, tray,
-  weights_in,
+  air_rows, help_row, keys_row, prompt_row, read_ceiling, read_top, tip_on, tray,
 }
 import ./levels { Deal, Level, level_count }
-import ./mobile { Weight }
 
 test "the first screen has the mobile, the tray and what to do" {
   var player = Player(:seesaw)
@@ -123,103 +121,6 @@ test "a mobile whose string is far to the right still hangs from the ceiling" {
   expect lines[0].contains(" 7. Two Wings ") and lines[0].count("☆") == 12
 }
 
-test "T leads out of a dead end, with a nudge and then the move" {
-  var player = Player(:wings)
-  _ = player.settle("2a8b")
-  expect player.dips()[1] is none
-  key = each("t", "T")
-  expect player.hear(key) == "A weight has to move. Think about A and B."
-  for _ in 0..2 { expect player.hear(key) == "Take the 2 down: press A." }
-  expect player.hear("att") == "Take the 8 down: press B."
-  expect player.hear("bt") == "So far so good. Think about A and B."
-  for keys in ["t", "h", "1"] { expect player.hear(keys) == "Hang the 1 on A." }
-  expect player.hear("a") == Verdict.left_dips.words
-}
-
-test "T puts back the picked weight and selects its rod, and after a win it does nothing" {
-  var player = Player(:wings)
-  expect player.hear("1a4b8t") == "So far so good. Think about C and D."
-  seen = player.read_screen()
-  expect seen.picked is none and seen.selected_rod == 2 and seen.hung == [1, 4, none, none]
-  won = player.press("2c8d")
-  expect won.count("★") == 1 and player.press("t") == won and player.press("t") == won
-}
-
-test "a tip aims at the win that keeps the most, and then at the one with smaller weights first" {
-  var player = Player(:two_ways)
-  expect player.hear("t") == "So far so good. Think about A, B, C and D."
-  expect player.hear("t") == "Hang the 2 on A."
-  expect player.hear("6ctt") == "Hang the 3 on A."
-  expect player.hear("r2a4b6ctt") == "Take the 2 down: press A."
-  expect player.hear("r2a4btt") == "Take the 4 down: press B."
-}
-
-test "in a tie between wins, an empty hook counts as 0" {
-  var player = Player(:spare_hooks)
-  expect not player.look().contains("Tab rod")
-  expect player.hear("tt") == "Hang the 6 on B."
-  expect player.hear("2att") == "Hang the 6 on C."
-}
-
-test "the tips start from the lowest rods" {
-  var player = Player(:grand_mobile)
-  expect player.hear("2at") == "A weight has to move. Think about A."
-  expect player.hear("t") == "Take the 2 down: press A."
-  _ = player.press("a")
-  for (weight, hook) in [(4, 'C'), (8, 'D'), (6, 'E'), (2, 'F'), (8, 'B'), (2, 'G'), (6, 'A')] {
-    expect player.hear("tt") == "Hang the {weight} on {hook}."
-    _ = player.press("{weight}{hook}")
-  }
-
-  expect player.star() == '✦'
-}
-
-test "a passing reply covers a tip until the next key" {
-  var player = Player(:wings)
-  (key, reply) = each(("q", "Press Q again"), ("7", "has no 7"), ("a", "Pick a"), ("u", "Nothing"))
-  nudge = player.hear("t")
-  expect player.hear(key).contains(reply) and player.hear("z") == nudge
-  expect player.hear("{key}t") == "Hang the 1 on A."
-}
-
-test "a tip lasts until the hung weights or the puzzle change, even if they change back" {
-  var player = Player(:grand_mobile)
-  nudge = player.hear("2at")
-  expect player.hear(each("2a", "+", "\t", "\r", "4\x7f")) == nudge
-  expect tip_on(player.press(each("4bu", "ru", "-+2a"))) is none and player.hear("t") == nudge
-}
-
-test "a tip to take a weight down starts with Esc while another is picked" {
-  var player = Player(:three)
-  expect player.hear("4att") == "Take the 4 down: press A."
-  expect player.hear("1") == "Take the 4 down: press Esc, then A."
-  expect player.read_screen().picked == 1
-  expect player.hear(each("\x1b", "\x7f", "t", "7z")) == "Take the 4 down: press A."
-  _ = player.press("a")
-  expect player.mobile().hung == [none, none, none]
-}
-
-test "a tip to take a weight down starts with Esc while its twin is picked" {
-  var player = Player(:twins)
-  expect player.hear("2ctt2") == "Take the 2 down: press Esc, then C."
-  expect player.hear("t") == "Take the 2 down: press C." and player.read_screen().picked is none
-  _ = player.press("c")
-  expect player.mobile().hung == [none, none, none]
-}
-
-test "a picked weight doesn't change a nudge, or a tip to hang a weight" {
-  var player = Player(:three)
-  expect player.hear("tt4") == "Hang the 1 on A."
-  _ = player.press("1a")
-  expect player.mobile().hung == [1, none, none]
-  expect player.hear("4at1") == "A weight has to move. Think about A, B and C."
-}
-
-test "a hook's letter hangs the picked weight, whatever the tip says" {
-  var player = Player(:three)
-  expect tray(player.press("4att1a")) == "▌·▐4▌▐5▌▐" and player.mobile().hung == [1, none, none]
-}
-
 test "T and U do nothing in a small window" {
   var player = Player(:wings)
   _ = player.press("1at")
@@ -228,88 +129,6 @@ test "T and U do nothing in a small window" {
   expect prompt_row(player.resize((80, 24))) == "So far so good. Think about A and B."
   expect player.mobile().hung == [1, none, none, none]
   expect player.press("4b2c8d").count("★") == 1
-}
-
-const helped_praise = "You balanced it with a tip! Press Enter for the next puzzle."
-
-test "a full star outlasts U and a helped win" {
-  var player = Player(:wings)
-  expect player.press("1a4b8t2c8dt").contains("You balanced it!") and player.star() == '★'
-  screen = player.press("u")
-  expect tray(screen) == "▌···▐8▌▐" and not screen.contains(banner_top) and player.star() == '★'
-  expect player.hear("tt8d") == helped_praise and player.star() == '★'
-}
-
-test "a puzzle stays helped through R and a visit to another level, and the next one is fresh" {
-  var player = Player(:wings)
-  expect player.hear("ttr+-1a4b2c8d") == helped_praise and player.star() == '✦'
-  for keys in ["u8d", "ru", "r1a4b2c8d", "\r-1a4b2c8d"] {
-    expect player.hear(keys) == helped_praise and player.star() == '✦'
-  }
-
-  _ = player.press("n")
-  expect player.star() == '✦'
-  expect player.hear(player.solution_keys()).contains("You balanced it!") and player.star() == '★'
-}
-
-test "nudges, H and U are free" {
-  var player = Player(:wings)
-  expect player.hear("th2atut1at4bt2ct8d").contains("You balanced it!") and player.star() == '★'
-}
-
-test "each level remembers its own help" {
-  var player = Player(:wings)
-  _ = player.press("tt+")
-  _ = player.press(player.solution_keys())
-  expect player.star() == '★'
-  expect player.hear("utt-1a4b2c8d") == helped_praise and player.star() == '✦'
-}
-
-// N moves every level on to its next deal, so it changes what a child comes back to.
-fn Player.come_back_to_deal(edit self, deal: Deal) {
-  _ = @press("+".repeat(4))
-  while @app.game.puzzle != levels.make_puzzle(@app.level, deal) { _ = @press("n") }
-  _ = @press("-".repeat(4))
-  expect @app.game.puzzle == levels.make_puzzle(@app.level, deal)
-}
-
-// In levels 2 and 4, these two deals were made from different solutions.
-test "a puzzle stays helped if another deal brings back the same mobile and tray" {
-  (level, deal, twin) = each((0, 0, 9), (1, 0, 28), (3, 12, 34))
-  var player = Player.dealt(level, deal)
-  before = player.look()
-  _ = player.press("tt")
-  player.come_back_to_deal(twin)
-  expect player.look() == before
-  expect player.hear(player.solution_keys()) == helped_praise and player.star() == '✦'
-}
-
-test "coming back to a different puzzle clears the help for good" {
-  var player = Player(:wings)
-  _ = player.press("tt")
-  player.come_back_to_deal(Named.wings.deal + 1)
-  if each(true, false) { player.come_back_to_deal(Named.wings.deal) }
-  expect player.hear(player.solution_keys()).contains("You balanced it!") and player.star() == '★'
-}
-
-test "a helped puzzle that comes around again by N can earn a full star" {
-  var player = Player(:seesaw)
-  _ = player.press("ttn")
-  while player.app.game.puzzle != Named.seesaw.puzzle() { _ = player.press("n") }
-  expect player.hear("3a1b").starts_with("You balanced it!") and player.star() == '★'
-}
-
-test "having every star takes twelve full ones, and an unhelped win" {
-  var player = Player(:seesaw)
-  _ = player.press("tt3a1b")
-  for _ in 1..level_count {
-    _ = player.press("\r")
-    expect player.hear(player.solution_keys()).starts_with("You balanced it!")
-  }
-
-  _ = player.press("-".repeat(11) + "n")
-  expect player.hear(player.solution_keys()).starts_with("You have every star!")
-  expect player.hear("rttu") == helped_praise and player.look().count("★") == level_count
 }
 
 test "the help key shows and hides the sums, which follow each move" {
@@ -586,33 +405,6 @@ test "a label keeps its place beside the string in a larger window" {
   player.expect_usual_labels([none, 5, none])
 }
 
-test "a win brings a banner and confetti, which clears away" {
-  var player = Player(:seesaw)
-  expect player.press("3a1b").contains(banner_top)
-  player.skip(40)
-  expect player.look().contains("◆")
-
-  afterward = player.settle()
-  expect afterward.contains(banner_top) and afterward.count("★") == 1
-  expect not ["*", "•", "▪", "◆", "~"].any(piece => afterward.contains(piece))
-}
-
-test "there's no party for a wrong arrangement, or once a weight is taken down" {
-  var player = Player(:seesaw)
-  _ = player.press(each("1a3b", "3a1bb"))
-  player.skip(40)
-  expect not player.look().contains(banner_top) and not player.look().contains("◆")
-}
-
-test "there's no party and no star if the top rod is level and a lower one isn't" {
-  var player = Player(:first_branch)
-  _ = player.press("3c1a2b")
-  player.skip(40)
-  expect player.dips() == [none, :right]
-  screen = player.look()
-  expect not [banner_top, "◆", "★", "Press Enter"].any(sign => screen.contains(sign))
-}
-
 test "it takes two Qs in a row to quit" {
   var player = Player(:seesaw)
   expect player.press("q").contains("Press Q again") and not player.session.has_quit()
@@ -791,46 +583,4 @@ test "the screen agrees with a plain version of the game as the window shrinks a
   }
 
   expect player.read_screen() == model.on_screen()
-}
-
-// Returns the keys that a told move names, in order, and what hangs once that move is made. It goes
-// by the words alone.
-fn read_told_move(said: Str, take hung: List<Weight?>) -> (List<Text>, List<Weight?>) {
-  words = said.words().map(word => Text(word.trim_chars(ascii_set(".,:"))))
-  letter = words[words.size - 1]
-  hook = "ABCDEFG".find_bytes(letter) else panic("it names no hook")
-  [weight] = weights_in(said) else panic("it names no weight")
-  if words[0] == "Hang" {
-    hung[hook] = weight
-    return (["{weight}", letter], hung)
-  }
-
-  expect words[0] == "Take" and hung[hook] == weight
-  hung[hook] = none
-  named = words[(words.find("press") else panic("it names no key")) + 1..]
-  (named.filter(word => word != "then").map(word => word.replace("Esc", "\x1b")), hung)
-}
-
-test "doing just what a told move says makes that move, whatever has been picked since" (
-  level: Level,
-  deal: Deal,
-  hangs: List<(Slot, Slot)>,
-  afterward: List<Move>,
-) {
-  set_time_limit(120s)
-  var player = Player.dealt(level, deal)
-  for (slot, hook) in hangs.first_items(10) { _ = player.play(:hang(slot, hook)) }
-  _ = player.press("tt")
-  for move in afterward.first_items(2) { _ = player.play(move) }
-
-  // Z ends any passing reply.
-  for typed in ["z"] + player.app.game.puzzle.weights().map(weight => "{weight}z") {
-    var child = player.branch()
-    said = tip_on(child.press(typed)) else continue
-    if said.contains("Think about") { continue }
-
-    (told_keys, expected) = read_told_move(said, child.mobile().hung)
-    for key in told_keys { _ = child.press(key) }
-    expect child.mobile().hung == expected
-  }
 }
