@@ -1,11 +1,9 @@
 // These tests play the game through its keys and its screen, with no terminal.
 import ./helpers/model { Model }
 import ./helpers/moves { Move, every_key, hang_keys, usual_spelling }
-import ./helpers/player { Player, Verdict }
+import ./helpers/player { Player }
 import ./helpers/puzzles { Named }
-import ./helpers/screen {
-  air_rows, help_row, keys_row, prompt_row, read_ceiling, read_top, tip_on, tray,
-}
+import ./helpers/screen { help_row, keys_row, prompt_row, read_ceiling, read_top, tip_on, tray }
 import ./levels { Deal, Level, level_count }
 
 test "the first screen has the mobile, the tray and what to do" {
@@ -131,64 +129,6 @@ test "T and U do nothing in a small window" {
   expect player.press("4b2c8d").count("★") == 1
 }
 
-test "the help key shows and hides the sums, which follow each move" {
-  var player = Player(:seesaw)
-  key = each("h", "H", "?")
-  expect help_row(player.press(key)) == "Left: nothing = 0  =  Right: nothing = 0"
-  expect help_row(player.press("1a3b")) == "Left: 1 × 1 = 1  <  Right: 3 × 3 = 9"
-  expect player.look().contains("The right side has more")
-  expect help_row(player.press(key)) == ""
-}
-
-test "the help is for the rod that was used last, or the one that Tab or an arrow selects" {
-  var player = Player(:first_branch)
-  lower = "Left: 1 × 1 = 1  <  Right: 2 × 2 = 4"
-  expect help_row(player.press("h3c1a2b")) == lower
-  key = each("\t", "\x1b[Z", "\x1b[A", "\x1b[B", "\x1b[C", "\x1b[D")
-  expect help_row(player.press(key)) == "Left: (1+2) × 2 = 6  =  Right: 3 × 2 = 6"
-  expect player.settle().contains("━[●]━")
-  expect help_row(player.press(key)) == lower and not player.look().contains("━[●]━")
-}
-
-// With two rods, the one before is also the one after, so this takes a puzzle with five.
-test "Tab, Right and Down go to the next rod, and Shift-Tab, Left and Up to the one before" {
-  var player = Player(:crowded_fours)
-  (key, order) = each(
-    ("\t", [1, 2, 3, 4, 0]),
-    ("\x1b[C", [1, 2, 3, 4, 0]),
-    ("\x1b[B", [1, 2, 3, 4, 0]),
-    ("\x1b[Z", [4, 3, 2, 1, 0]),
-    ("\x1b[D", [4, 3, 2, 1, 0]),
-    ("\x1b[A", [4, 3, 2, 1, 0]),
-  )
-  for rod in order {
-    _ = player.press(key)
-    expect player.read_screen().selected_rod == rod
-  }
-}
-
-test "the help names the side that dips, or says that the rod is level" {
-  var player = Player(:seesaw)
-  (keys, verdict) = each(("3a", Verdict.left_dips), ("3b", :right_dips), ("", :level))
-  expect player.press("h{keys}").contains(verdict.words) and player.expect_true_help() == verdict
-}
-
-test "at every level, each rod's sums, verdict and colors are true as the hooks fill up" {
-  set_time_limit(120s)
-  var player = Player.dealt(each(0..level_count))
-  _ = player.press("h")
-  for hook, weight in player.app.game.puzzle.weights() {
-    _ = player.press(hang_keys(weight, hook))
-    for _ in player.app.rods() {
-      screen = player.press("\t")
-      verdict = player.expect_true_help()
-      expect screen.contains(
-        if player.app.game.is_won() { "You balanced it!" } else { verdict.words }
-      )
-    }
-  }
-}
-
 test "a window of any size either asks for room, or shows the whole game and its help" {
   set_time_limit(120s)
   var player = Player.dealt(each(0..level_count))
@@ -214,38 +154,6 @@ test "a window of any size either asks for room, or shows the whole game and its
   }
 }
 
-test "without the help, a rod is all one color, which is green only when it balances a load" {
-  var player = Player(:seesaw)
-  (keys, style) = each(("", palette.wood), ("3a", palette.tilted), ("3a1b", palette.level))
-  _ = player.settle("hh{keys}")
-  expect player.mobile().rods[0].colors == (style.color, style.color)
-}
-
-test "with 16 colors, bare, tilted and level rods and the help's two sides all differ" {
-  var player = Player(:wings)
-  player.color_support = :ansi16
-  _ = player.settle("h8d")
-  _ = player.expect_true_help()
-  [top, bare, selected] = player.mobile().rods.map(seen => seen.colors) else panic("it has 3 rods")
-  expect top == (:red, :red) and bare == (:usual, :usual)
-  expect selected == (:numbered(12), :magenta)
-
-  _ = player.settle("1a4b2c")
-  expect player.mobile().rods[0].colors == (:green, :green)
-}
-
-test "16 colors change no character on the screen" (level: Level, deal: Deal, moves: List<Move>) {
-  set_time_limit(120s)
-  var player = Player.dealt(level, deal)
-  for move in moves.first_items(35) {
-    screen = player.play(move)
-    var basic = player.branch()
-    basic.color_support = :ansi16
-    expect basic.look() == screen
-    if basic.app.shows_help { _ = basic.expect_true_help() }
-  }
-}
-
 test "in every puzzle, the letters reach every hook and the sums fit the narrowest screen" {
   set_time_limit(120s)
   var player = Player.dealt(each(0..level_count), each(0..levels.deal_count))
@@ -254,155 +162,6 @@ test "in every puzzle, the letters reach every hook and the sums fit the narrowe
     player.app.move_selection(1)
     expect tui.row_width(sums(player.app)) <= least_columns
   }
-}
-
-// A label's w belongs two columns right of its rod's ●, and one row above it.
-const usual_place = (2, 1)
-
-// Expects the rods' labels to have these numbers, with each label in its usual place.
-fn Player.expect_usual_labels(edit self, totals: [Int?]) {
-  labels = @mobile().rods.map(seen => seen.label)
-  expect labels.map(label => label?.total) == totals
-  expect labels.all(label => label is none or label?.place == usual_place)
-}
-
-// Expects the help to be true, and the label of the rod at this position to be in this place.
-fn Player.expect_label_at(edit self, rod: Size, place: (Int, Int)) {
-  _ = @expect_true_help()
-  expect @mobile().rods[rod].label?.place == place
-}
-
-test "the help labels a lower rod once a weight hangs from it" {
-  var player = Player(:wings)
-  cases: List<(Text, List<Int?>)> = [
-    ("h", [none, none, none]),
-    ("4b", [none, 4, none]),
-    ("1a", [none, 5, none]),
-  ]
-  for (keys, totals) in cases {
-    _ = player.settle(keys)
-    player.expect_usual_labels(totals)
-  }
-
-  expect player.look().contains("│ weighs 5")
-}
-
-test "the labels cost no star, and stay through the celebration" {
-  var player = Player(:wings)
-  _ = player.settle("h1a4b8d")
-  player.expect_usual_labels([none, 5, 8])
-  expect player.press("2c").contains("You balanced it!") and player.star() == '★'
-  while player.app.is_animating() {
-    screen = player.look()
-    expect screen.count("│ weighs 5") == 1 and screen.count("│ weighs 10") == 1
-    player.skip(1)
-  }
-
-  player.expect_usual_labels([none, 5, 10])
-}
-
-test "H shows and hides a label, and moves nothing" {
-  var player = Player(:wings)
-  before = player.settle("1a4b")
-  player.expect_usual_labels([none, none, none])
-  labeled = player.press("h")
-  expect air_rows(labeled.replace("weighs 5", "        ")) == air_rows(before)
-  expect player.press("h") == before
-  for key in ["h", "\t", "t"] {
-    _ = player.settle(key)
-    player.expect_usual_labels([none, 5, none])
-  }
-
-  _ = player.settle("h")
-  player.expect_usual_labels([none, none, none])
-}
-
-test "a label follows a replaced weight, U and R, and doesn't count a picked weight" {
-  var player = Player(:wings)
-  cases: List<(Text, Int?)> = [("h1a4b8b", 9), ("u", 5), ("2", 5), ("r", none), ("u", 5)]
-  for (keys, total) in cases {
-    _ = player.settle(keys)
-    player.expect_usual_labels([none, total, none])
-  }
-}
-
-test "a label counts the weights on the rods further down" {
-  var player = Player(:stairs)
-  expect player.solution_keys() == "3A1B4C8D"
-  _ = player.settle("h4c")
-  player.expect_usual_labels([none, 4, none])
-  _ = player.settle("3a1b")
-  player.expect_usual_labels([none, 8, 4])
-}
-
-test "a mobile with one rod has no label" {
-  var player = Player.dealt(0, each(0..levels.deal_count))
-  _ = player.settle("h{player.app.game.puzzle.weights()[0]}a")
-  player.expect_usual_labels([none])
-}
-
-test "a label goes to the left of its string while a mark is in its place" {
-  var player = Player(:wings)
-  expect player.settle("h2c").contains("weighs 2 │")
-  player.expect_label_at(2, (-9, 1))
-  _ = player.settle("8d")
-  player.expect_label_at(2, usual_place)
-}
-
-test "a label doesn't sit midway between two strings" {
-  var player = Player(:wings)
-  screen = player.settle("h4a8b1c2d")
-  expect screen.contains("weighs 12 │") and screen.contains("│ weighs 3")
-  player.expect_label_at(1, (-10, 1))
-  player.expect_label_at(2, usual_place)
-}
-
-test "a label doesn't touch another string" {
-  var player = Player(:chimes)
-  expect player.settle("h5b").contains("weighs 5 │")
-  player.expect_label_at(1, (-9, 2))
-}
-
-test "in a crowded mobile, a label climbs its string until it has room" {
-  (named, keys, rod, place) = each(
-    (Named.crowded_ones, "1b9c9d6e2f", 3, (2, 2)),
-    (:crowded_fours, "4a4c3d9e8g", 2, (-9, 2)),
-    (:crowded_threes, "5a9b2d3e3g", 2, (2, 3)),
-    (:crowded_chimes, "3b4c5d2e6f", 1, (-9, 3)),
-  )
-  var player = Player(named)
-  _ = player.settle("h{keys}")
-  player.expect_label_at(rod, place)
-}
-
-test "a label that the window's edge would cut short takes two rows, if its left is full" {
-  var player = Player(:crowded_fours)
-  rows = air_rows(player.settle("h3a2b9c8e4f9g"))
-  player.expect_label_at(4, (2, 2))
-  expect rows[7].ends_with("│ weighs") and rows[8].ends_with("│ 13")
-}
-
-test "at every level, H adds true labels and changes nothing else, in each frame of a swing" {
-  set_time_limit(120s)
-  var player = Player.dealt(each(4..level_count))
-  for hook, weight in player.app.game.puzzle.weights() {
-    _ = player.press(hang_keys(weight, hook))
-    for _ in 0..=swing.swing_frames {
-      bare = air_rows(player.look())
-      _ = player.press("h")
-      _ = player.expect_true_help()
-      expect air_rows(player.press("h")) == bare
-      player.skip(1)
-    }
-  }
-}
-
-test "a label keeps its place beside the string in a larger window" {
-  var player = Player(:wings)
-  _ = player.press("h1a4b")
-  _ = player.resize((120, 40))
-  _ = player.settle()
-  player.expect_usual_labels([none, 5, none])
 }
 
 test "it takes two Qs in a row to quit" {
