@@ -4,6 +4,7 @@ import system { FakeEnv, FakeLog, FakeStdin, FakeStdout }
 import unix { FakeTerminal }
 import extra/tui { Color, Style }
 import ./helpers/moves { Move, solution_keys }
+import ./helpers/player { Player }
 import ./helpers/puzzles { Named }
 import ./levels { Deal, Level }
 
@@ -21,6 +22,13 @@ test "q twice quits, and the terminal is put back" {
   Stdin.after(2s, "qq")
   expect main() == 0 and Terminal.mode is :normal
   expect Stdout.out.contains("Pick a weight first")
+}
+
+test "Q, Ctrl-A and Q is a success" {
+  run_as_written()
+  Stdin.after(1s, "q\x01")
+  Stdin.after(2s, "q")
+  expect main() == 0
 }
 
 test "Esc puts a weight back, whether the next key comes at once or later" {
@@ -69,14 +77,21 @@ test "it says so if there's no terminal" {
 }
 
 // Plays on this kind of terminal, with 6 seconds after each burst of keys, which outlasts a party.
-// Returns each style that the terminal was sent.
-fn styles_sent(term: Str, deal: Deal, bursts: [Text]) -> List<Style> {
+fn play_on(term: Str, deal: Deal, bursts: [Text]) {
   run_as_written()
   Env.vars["TERM"] = term
   Random.below.answer_next(deal)
   for at, keys in bursts + ["\x03"] { Stdin.after(1s + 6s * at, keys) }
   expect main() == 130
+}
 
+// Goes up to the level of the puzzle named Wings, and plays on from there.
+fn play_wings_on(term: Str, bursts: [Text]) {
+  play_on(term, Named.wings.deal, ["+".repeat(Named.wings.level)] + bursts)
+}
+
+// Returns each style that the terminal has been sent.
+fn styles_sent() -> List<Style> {
   var styles = List<Style>(), style = Style {}
   for sequence in Stdout.out.split('\x1b') {
     body = sequence.strip_prefix("[") else continue
@@ -98,12 +113,11 @@ fn is_listed(style: Style) -> Bool {
   }
 }
 
-// This goes up to the level of the puzzle named Wings, and wins it.
+// This wins the puzzle, and shows the help and a reply on the way.
 fn styles_in_wings(term: Str) -> List<Style> {
-  styles =
-    styles_sent(term, Named.wings.deal, ["+".repeat(Named.wings.level), "h8d", "q", "1a4b2c"])
+  play_wings_on(term, ["h8d", "q", "1a4b2c"])
   expect Stdout.out.contains("Press Q again to quit") and Stdout.out.contains("You balanced it!")
-  styles
+  styles_sent()
 }
 
 test "with 16 colors, a whole game keeps to those that show on white and on black" {
@@ -128,5 +142,24 @@ test "with 16 colors, nothing is drawn in any other, whatever is pressed in whic
   opening = "+".repeat(level) + if wins_first { solution_keys(puzzle) } else { "" }
   if is_small { Terminal.after(10s, 60, 20) }
   keys = moves.first_items(12).map(move => move.keys(puzzle).join(""))
-  expect styles_sent("xterm", deal, [opening] + keys).all(style => is_listed(style))
+  play_on("xterm", deal, [opening] + keys)
+  expect styles_sent().all(style => is_listed(style))
+}
+
+// Returns what an 80 by 24 terminal showed just before the program gave its screen back.
+fn last_screen() -> tui.Frame {
+  var pane = tui.Pane.new(80, 24, 0)
+  _ = pane.push(Stdout.out.cut_bytes("\x1b[?1049l").0)
+  pane.frame(0)
+}
+
+test "NO_COLOR takes away every color, and changes no character" {
+  is_colorless = each(true, false)
+  if is_colorless { Env.vars["NO_COLOR"] = "1" }
+  play_wings_on("xterm-256color", ["h1a4b8d"])
+  expect styles_sent().all(style => style.color is :usual and style.background is :usual)
+    == is_colorless
+
+  var player = Player(:wings)
+  expect last_screen().text() == player.settle("h1a4b8d")
 }

@@ -23,3 +23,11 @@ test "the row of keys fits 72 columns, and has Tab only when there are several r
   expect keys_row(player.press("+"))
     == "H help  T tip  U undo  Tab rod  R restart  N new  + - level  Q quit"
 }
+
+test "of two weights that are alike, the first leaves the tray first and comes back last" {
+  var player = Player(:twins)
+  expect tray(player.press("2")) == "▌▶▐2▌◀▐2▌▐3▌▐"
+  expect tray(player.press("a2")) == "▌·▶▐2▌◀▐3▌▐"
+  expect tray(player.press("b")) == "▌··▐3▌▐"
+  expect tray(player.press("a")) == "▌·▐2▌▐3▌▐"
+}

@@ -55,3 +55,11 @@ test "a key does nothing with Ctrl held" {
   screen = player.press("3")
   expect player.press(each("\x01", "\x0e", "\x12")) == screen
 }
+
+test "a letter that no hook has leaves the weight picked" {
+  var player = Player(:wings)
+  expect player.hear("4e") == "Hang the 4: press a hook's letter, or Esc to put it back."
+  expect player.read_screen().picked == 4
+  _ = player.press("b")
+  expect player.mobile().hung == [none, 4, none, none]
+}

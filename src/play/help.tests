@@ -1,7 +1,7 @@
 // The help's sums and verdict, and selecting the rod that they're about.
 import ../helpers/moves { hang_keys }
 import ../helpers/player { Player, Verdict }
-import ../helpers/screen { help_row }
+import ../helpers/screen { help_row, prompt_row }
 import ../levels { level_count }
 
 test "the help key shows and hides the sums, which follow each move" {
@@ -60,4 +60,14 @@ test "at every level, each rod's sums, verdict and colors are true as the hooks 
       )
     }
   }
+}
+
+test "with the tray empty, the help's verdict comes before the prompt to take a weight down" {
+  var player = Player(:wings)
+  expect player.hear("h4a1b8c2d") == "The left side has more weight × distance, so it dips."
+  expect player.read_screen().tray.is_empty()
+  screen = player.press("\t")
+  expect help_row(screen) == "Left: (4+1) × 4 = 20  =  Right: (8+2) × 2 = 20"
+  expect prompt_row(screen) == "Both sides have the same weight × distance, so this rod is level."
+  expect player.hear("h") == "Not level yet. Press a hook's letter to take its weight down."
 }

@@ -28,3 +28,12 @@ test "there's no party and no star if the top rod is level and a lower one isn't
   screen = player.look()
   expect not [banner_top, "◆", "★", "Press Enter"].any(sign => screen.contains(sign))
 }
+
+test "a reply covers the praise, and the win still stands" {
+  var player = Player(:wings)
+  expect player.press("1a4b2c8d").contains(banner_top)
+  expect player.hear("4") == "The 4 is hanging up. Press its letter to take it down."
+  expect player.look().contains(banner_top)
+  screen = player.press("\r")
+  expect screen.starts_with("━ 8. Staircase ") and screen.count("★") == 1
+}

@@ -28,3 +28,10 @@ test "each key cancels a first Q in a small window just as it does in a large on
   _ = (small.press("q"), large.press("q"))
   expect small.session.has_quit() == large.session.has_quit()
 }
+
+test "a key that's pressed with Ctrl doesn't cancel a first Q" {
+  var player = Player(:seesaw)
+  expect player.hear("q\x01") == "Press Q again to quit, or carry on playing."
+  _ = player.press("q")
+  expect player.session.has_quit()
+}
