@@ -29,15 +29,23 @@ pub fn totals(whole: Load, hung: [Weight?]) -> List<Int?> {
 // row, and is narrow enough for the tightest corner.
 type Place = right(Int) | left(Int) | stacked
 
-// The first is where a label belongs, and the rest are for when that's taken.
-const places: List<Place> = [
-  :right(1),
-  :left(1),
-  :right(2),
-  :left(2),
-  :right(3),
-  :left(3),
-  :stacked,
+// A place, and whether a label will take it even with another string just past its far end.
+data Choice { place: Place, allows_near_string: Bool = false }
+
+// A label takes the first of these that will do.
+const choices: List<Choice> = [
+  Choice { place: :right(1) },
+  Choice { place: :left(1) },
+  Choice { place: :right(2) },
+  Choice { place: :left(2) },
+  Choice { place: :right(3) },
+  Choice { place: :left(3) },
+  Choice { place: :stacked },
+  // Between two strings, words read as the label of the one before them, so these are on the right.
+  Choice { place: :right(1), allows_near_string: true },
+  Choice { place: :right(2), allows_near_string: true },
+  Choice { place: :right(3), allows_near_string: true },
+  Choice { place: :stacked, allows_near_string: true },
 ]
 
 // One row of a label. Its text is ASCII, and includes the blank beside the string.
@@ -69,26 +77,14 @@ pub fn draw(edit frame: Frame, pivots: [Pivot], rod_totals: [Int?]) {
 
   var space = Space.of(frame), is_placed = List.filled(pivots.size, false)
 
-  // A label settles for a place near another string only once it has tried them all.
-  for may_settle in [false, true] {
-    // Every label tries one place before any tries the next, so none loses its own to one that
-    // moved.
-    for place in places {
-      for at, pivot in pivots {
-        if is_placed[at] { continue }
-        total = rod_totals[at] else continue
-        strips = place.strips(pivot, total)
-        if not strips.all(strip => space.has_room(strip)) { continue }
-
-        // Words just to the right of a string read as its label, so the left is never settled for.
-        is_unclear = strips.any(strip => space.ends_near_string(strip, place))
-        if is_unclear and (place is :left(_) or not may_settle) { continue }
-
-        is_placed[at] = true
-        for strip in strips {
-          space.fill(strip)
-          frame.put(strip.column, strip.row, strip.text, palette.plain)
-        }
+  // Every label tries one choice before any tries the next, so none loses its place to one that
+  // moved.
+  for choice in choices {
+    for at, pivot in pivots {
+      if rod_totals[at] is some(total) and not is_placed[at] {
+        strips = choice.place.strips(pivot, total)
+        is_placed[at] = strips.all(strip => space.suits(strip, choice))
+        if is_placed[at] { space.write(edit frame, strips) }
       }
     }
   }
@@ -135,6 +131,14 @@ fn Space.ends_near_string(self, strip: Strip, place: Place) -> Bool {
   [first, first + 1].any(column => @at(column, strip.row) == :string)
 }
 
-fn Space.fill(edit self, strip: Strip) {
-  for column in strip.column..strip.end() { @rows[strip.row][column] = :writing }
+fn Space.suits(self, strip: Strip, choice: Choice) -> Bool {
+  @has_room(strip) and (choice.allows_near_string or not @ends_near_string(strip, choice.place))
+}
+
+// Draws a label, and keeps later ones off it.
+fn Space.write(edit self, edit frame: Frame, strips: [Strip]) {
+  for strip in strips {
+    frame.put(strip.column, strip.row, strip.text, palette.plain)
+    for column in strip.column..strip.end() { @rows[strip.row][column] = :writing }
+  }
 }
