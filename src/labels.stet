@@ -94,11 +94,11 @@ pub fn draw(edit frame: Frame, pivots: [Pivot], rod_totals: [Int?]) {
 type Cell = open | writing | string | solid
 
 fn Cell.of(char: Char) -> Cell {
-  match char {
-    ' ' | '⠁'..='⣿' => :open
-    '0'..='9' => :writing
-    '│' => :string
-    else => if party.is_confetti(char) { :open } else { :solid }
+  match picture.part_of(char) {
+    :blank | :dots => :open
+    :number => :writing
+    :string => :string
+    :other => if party.is_confetti(char) { :open } else { :solid }
   }
 }
 

@@ -1,4 +1,7 @@
 // Draws a mobile: its strings, its rods with their marks, and its hooks and weights.
+//
+// The labels find room by reading this picture back, through `part_of`. So if you change a
+// character that's drawn here, see that `part_of` still tells it apart.
 import extra/tui { Frame, Style }
 import ./layout { Layout, Line, dots_per_row }
 import ./mobile { Load, Rod, Weight, rods_of }
@@ -158,4 +161,16 @@ pub fn draw_weight(edit frame: Frame, weight: Weight, column: Int, row: Int) {
   }
 
   frame.put(column - 1, row + 1, " {weight} ", Style { ..edge, reverse: true, bold: true })
+}
+
+// What a character of the picture belongs to. `dots` are a tilted rod's, and a `number` is a mark's
+// or a weight's.
+pub type Part = blank | dots | number | string | other
+
+pub table part_of(char: Char) -> Part {
+  ' '       => :blank
+  '⠁'..='⣿' => :dots
+  '0'..='9' => :number
+  '│'       => :string
+  else      => :other
 }
