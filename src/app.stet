@@ -2,10 +2,10 @@
 import ./game { Game }
 import ./levels { Deal, Level, deal_count, level_count }
 import ./mobile { Rod, Weight, rods_of, turning }
-import ./party { party_frames }
+import ./party { party_ticks }
 import ./puzzle { Puzzle }
 import ./solver
-import ./swing { Tilt, is_true_tilt, swing_frames }
+import ./swing { Tilt, is_true_tilt, swing_ticks }
 import ./tips { Tip, can_win_in, next_tip }
 
 // A reply to the last key, which is shown until the next one.
@@ -39,9 +39,9 @@ pub type App {
   pub shows_help: Bool = false,
   pub notice: Notice? = none,
   pub readonly advice: Advice? = none,
-  // Each rod's tilt when the last move was made, and the frames that have been shown since.
+  // Each rod's tilt when the last move was made, and the ticks since then.
   tilts_at_move: List<Tilt>,
-  pub readonly frame: Size = swing_frames,
+  pub readonly tick: Size = swing_ticks,
 }
   // A weight that's picked stays in the tray until it's hung.
   claim if @picked is some(weight) { @game.in_tray(weight) > 0 }
@@ -93,7 +93,7 @@ pub fn App.tilts(self) -> List<Tilt> {
   // Every rod gets a tilt, and it's the one for that rod and the weights that are hanging now.
   claim result.size == rods_of(@game.puzzle.whole).size
   claim every at, rod in rods_of(@game.puzzle.whole) {
-    is_true_tilt(result[at], rod, @game.hung, @frame)
+    is_true_tilt(result[at], rod, @game.hung, @tick)
   }
 
   // The screen never stops on a rod that's level or down on one side when it shouldn't be.
@@ -104,14 +104,14 @@ pub fn App.tilts(self) -> List<Tilt> {
   }
 
   rods = @rods()
-  List.filled_by(rods.size, at => swing.tilt_at(rods[at], @game.hung, @tilts_at_move[at], @frame))
+  List.filled_by(rods.size, at => swing.tilt_at(rods[at], @game.hung, @tilts_at_move[at], @tick))
 }
 
 pub fn App.is_animating(self) -> Bool {
-  @frame < swing_frames or (@game.is_won() and @frame < party_frames)
+  @tick < swing_ticks or (@game.is_won() and @tick < party_ticks)
 }
 
-pub fn App.next_frame(edit self) { @frame += 1 }
+pub fn App.next_tick(edit self) { @tick += 1 }
 
 pub fn App.is_helped(self) -> Bool { @helped[@level] is not none }
 
@@ -120,7 +120,7 @@ fn App.make_move(edit self, take game: Game) {
   proved require game.puzzle == @game.puzzle
 
   // The rods set off from where they're shown.
-  (@tilts_at_move, @frame) = (@tilts(), 0)
+  (@tilts_at_move, @tick) = (@tilts(), 0)
   if game.hung != @game.hung { @advice = none }
   (@game, @picked) = (game, none)
   if @game.is_won() and @stars[@level] is not :full {

@@ -1,7 +1,7 @@
 import ./helpers/samples { seesaw }
 
 fn tilts(hung: [Weight?], from: Tilt) -> List<Int> {
-  List.filled_by(swing_frames + 1, frame => Int(tilt_at(seesaw(), hung, from, frame)))
+  List.filled_by(swing_ticks + 1, tick => Int(tilt_at(seesaw(), hung, from, tick)))
 }
 
 test "a rod that's nearly right dips less than one that's far out" {

@@ -26,7 +26,7 @@ pub fn show(edit app: App, color_support: ColorSupport) {
       if color_support is :ansi16 { frame = palette.in_basic_colors(frame) }
     })
 
-    if app.is_animating() and ui.every("frame", swing.frame_time) { app.next_frame() }
+    if app.is_animating() and ui.every("tick", swing.tick_time) { app.next_tick() }
     ui.intercept_keys(event => {
       :key(sent_key, sent_mods) = event else return false
       (key, mods) = keys.as_pressed(sent_key, sent_mods)
@@ -49,7 +49,7 @@ fn fit(app: App, columns: Int, rows: Int) -> Layout? {
 pub fn draw(edit frame: Frame, app: App) {
   // Whatever rod is drawn, its line slopes as the weights that are hanging say that it should.
   claim before Picture.draw_rod(_, _, rod, line, _) {
-    swing.is_true_tilt(line.fall, rod, app.game.hung, app.frame)
+    swing.is_true_tilt(line.fall, rod, app.game.hung, app.tick)
   }
 
   // Labels come only with the help, and go by the weights that are hanging now.
@@ -62,7 +62,7 @@ pub fn draw(edit frame: Frame, app: App) {
   fitted = fit(app, frame.columns, frame.rows) else return ask_for_room(edit frame, app)
 
   var air = Frame.new((frame.columns, desk - 1))
-  if app.game.is_won() { party.draw_confetti(edit air, app.frame) }
+  if app.game.is_won() { party.draw_confetti(edit air, app.tick) }
   tilts = app.tilts()
   mobile = Picture {
     layout: fitted,
@@ -83,7 +83,7 @@ pub fn draw(edit frame: Frame, app: App) {
   if app.shows_help { put_centered(edit frame, desk, sums(app)) }
   put_centered(edit frame, desk + 1, [prompt(app)])
   if app.game.is_won() {
-    party.draw_banner(edit frame, desk + 2, app.frame)
+    party.draw_banner(edit frame, desk + 2, app.tick)
   } else {
     draw_tray(edit frame, app, desk + 2)
   }

@@ -46,15 +46,15 @@ pub fn Player.press(edit self, typed: Str) -> Text {
 pub fn Player.hear(edit self, typed: Str) -> Text { prompt_row(@press(typed)) }
 
 // Jumps the swing and the party ahead, with nothing drawn on the way.
-pub fn Player.skip(edit self, frames: Size) {
-  for _ in 0..frames { @app.next_frame() }
+pub fn Player.skip(edit self, ticks: Size) {
+  for _ in 0..ticks { @app.next_tick() }
 }
 
 // Presses any keys, and returns the screen once everything has stopped moving. Each frame on the
 // way is drawn, unless a test that settles very often `skips_swing` to save time.
 pub fn Player.settle(edit self, typed: Str = "", skips_swing: Bool = false) -> Text {
   _ = @press(typed)
-  if skips_swing { @skip(swing.swing_frames) }
+  if skips_swing { @skip(swing.swing_ticks) }
   while @session.next_timeout() is some(timeout) {
     @session.advance(timeout)
     _ = @look()
@@ -63,9 +63,9 @@ pub fn Player.settle(edit self, typed: Str = "", skips_swing: Bool = false) -> T
   @look()
 }
 
-// Returns the screen just after a random move. A pause lasts for one frame.
+// Returns the screen just after a random move. A pause lasts for one tick.
 pub fn Player.play(edit self, move: Move) -> Text {
-  if move is :pause { @session.advance(swing.frame_time) }
+  if move is :pause { @session.advance(swing.tick_time) }
   @press(move.keys(@app.game.puzzle).join(""))
 }
 

@@ -98,7 +98,7 @@ test "at every level, H adds true labels and changes nothing else, in each frame
   var player = Player.dealt(each(4..level_count))
   for hook, weight in player.app.game.puzzle.weights() {
     _ = player.press(hang_keys(weight, hook))
-    for _ in 0..=swing.swing_frames {
+    for _ in 0..=swing.swing_ticks {
       bare = air_rows(player.look())
       _ = player.press("h")
       _ = player.expect_true_help()
