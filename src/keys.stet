@@ -1,13 +1,18 @@
 // What each key does.
-import extra/tui { Key, Mods }
+import extra/tui { Event, Key, Mods }
 import ./app { App }
 import ./levels { Level }
 
 pub type Outcome = carry_on | quit
 
-// Returns the key that was pressed. Some terminals send Backspace as Ctrl-H.
-pub fn as_pressed(key: Key, mods: Mods) -> (Key, Mods) {
-  if key == :char('h') and mods is :ctrl { (:backspace, :plain) } else { (key, mods) }
+// Returns the key that was pressed, or none if the event isn't for the game. That leaves Ctrl-C and
+// Ctrl-Z to the terminal library.
+pub fn for_game(event: Event) -> (Key, Mods)? {
+  match event {
+    :key(:char('h'), :ctrl) => (:backspace, :plain)  // Some terminals send Backspace this way.
+    :key(key, mods) if mods is :plain | :shift => (key, mods)
+    else => none
+  }
 }
 
 // The puzzle and all that the child has done are the same. The reply to the last key may not be.

@@ -46,6 +46,9 @@ const recipes: List<Recipe> = [
 
 pub fn title(level: Level) -> Str { recipes[level].title }
 
+// Returns the level as a child sees it, such as "1. Seesaw".
+pub fn name(level: Level) -> Text { "{level + 1}. {title(level)}" }
+
 pub fn make_puzzle(level: Level, deal: Deal) -> Puzzle {
   recipe = recipes[level]
   var rng = random.stream(level, deal), solution = List<Weight?>()

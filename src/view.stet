@@ -4,17 +4,17 @@ import colors { ColorSupport }
 import extra/term_ui as ui
 import extra/tui { Frame, Run, Style }
 import ./app { App }
+import ./ceiling
+import ./centering { put_centered }
 import ./help
 import ./keys
 import ./labels
 import ./layout { Layout }
-import ./levels
 import ./palette
 import ./party
 import ./picture { Picture }
+import ./small_window { least_columns }
 import ./swing
-
-const least_columns = 72
 
 // The rows below the mobile.
 const desk_rows = 6
@@ -28,9 +28,7 @@ pub fn show(edit app: App, color_support: ColorSupport) {
 
     if app.is_animating() and ui.every("tick", swing.tick_time) { app.next_tick() }
     ui.intercept_keys(event => {
-      :key(sent_key, sent_mods) = event else return false
-      (key, mods) = keys.as_pressed(sent_key, sent_mods)
-      if mods is not (:plain | :shift) { return false }
+      (key, mods) = keys.for_game(event) else return false
 
       // The key before this one may have changed the puzzle, with nothing drawn since.
       sees_puzzle = fit(app, columns, rows) is not none
@@ -59,7 +57,8 @@ pub fn draw(edit frame: Frame, app: App) {
 
   whole = app.game.puzzle.whole
   desk = frame.rows - desk_rows
-  fitted = fit(app, frame.columns, frame.rows) else return ask_for_room(edit frame, app)
+  fitted =
+    fit(app, frame.columns, frame.rows) else return small_window.ask_for_room(edit frame, app)
 
   var air = Frame.new((frame.columns, desk - 1))
   if app.game.is_won() { party.draw_confetti(edit air, app.tick) }
@@ -79,7 +78,7 @@ pub fn draw(edit frame: Frame, app: App) {
 
   frame.put_frame(0, 1, air)
 
-  draw_ceiling(edit frame, app, fitted.column)
+  ceiling.draw(edit frame, app, fitted.column)
   if app.shows_help { put_centered(edit frame, desk, sums(app)) }
   put_centered(edit frame, desk + 1, [prompt(app)])
   if app.game.is_won() {
@@ -89,71 +88,6 @@ pub fn draw(edit frame: Frame, app: App) {
   }
 
   put_centered(edit frame, desk + 5, key_hints(app))
-}
-
-// The lines come in order of need, since a tiny window shows only the first of them.
-fn ask_for_room(edit frame: Frame, app: App) {
-  request = Run { text: "Make the window bigger\n" }
-  advice = Run { text: "(80 by 24 is enough)\n\n" }
-  warning = Run {
-    text: if app.notice == :confirm_quit { "Press Q again to quit\n" } else { "" },
-    style: palette.tilted,
-  }
-
-  choices = Run { text: "{level_name(app)}\n+ and - change level\nQ quits" }
-  var lines = tui.wrap([request, advice, warning, choices], frame.columns)
-  if lines.size > frame.rows { lines = tui.wrap([request, warning, choices], frame.columns) }
-
-  top = max(0, (frame.rows - lines.size) / 2)
-  for down, edit line in lines {
-    tui.trim_row_end(edit line)
-    put_centered(edit frame, top + down, line)
-  }
-}
-
-fn level_name(app: App) -> Text { "{app.level + 1}. {levels.title(app.level)}" }
-
-fn put_centered(edit frame: Frame, row: Int, runs: [Run]) {
-  frame.put_row(max(0, (frame.columns - tui.row_width(runs)) / 2), row, runs)
-}
-
-// Each star has a blank on either side, which it shares with its neighbor.
-const stars_columns = 2 * levels.level_count + 1
-
-// Returns the columns where the level's name and the stars begin. They keep to the two ends of the
-// ceiling, but one that would cover the top string goes just inside it.
-fn place_labels(columns: Int, name_columns: Size, string_column: Int) -> (Int, Int) {
-  // Neither is cut off, and neither covers the other or the string. No name needs over 20 columns.
-  claim if columns >= least_columns and name_columns <= 20 {
-    (name, stars) = result
-    0 <= name
-      and name + name_columns <= stars
-      and stars + stars_columns <= columns
-      and not (name <= string_column < name + name_columns)
-      and not (stars <= string_column < stars + stars_columns)
-  }
-
-  var name = 1, stars = columns - 1 - stars_columns
-  if name <= string_column < name + name_columns { name = string_column + 1 }
-  if stars <= string_column < stars + stars_columns { stars = string_column - stars_columns }
-  (name, stars)
-}
-
-fn draw_ceiling(edit frame: Frame, app: App, string_column: Int) {
-  name = " {level_name(app)} "
-  (name_column, stars_column) = place_labels(frame.columns, tui.display_width(name), string_column)
-  frame.put(0, 0, "━".repeat(frame.columns), palette.wood)
-  frame.put(string_column, 0, "┯", palette.wood)
-  frame.put(name_column, 0, name, palette.strong)
-  for level, star in app.stars {
-    (sign, style) = match star {
-      :unearned => (" ☆ ", palette.faint)
-      :small => (" ✦ ", palette.gold)
-      :full => (" ★ ", palette.gold)
-    }
-
-    frame.put(stars_column + 2 * level, 0, sign, style)
-  }
 }
 
 fn sums(app: App) -> List<Run> {
