@@ -13,6 +13,7 @@ import ./layout { Layout }
 import ./palette
 import ./party
 import ./picture { Picture }
+import ./prompt
 import ./small_window { least_columns }
 import ./swing
 
@@ -80,7 +81,7 @@ pub fn draw(edit frame: Frame, app: App) {
 
   ceiling.draw(edit frame, app, fitted.column)
   if app.shows_help { put_centered(edit frame, desk, sums(app)) }
-  put_centered(edit frame, desk + 1, [prompt(app)])
+  put_centered(edit frame, desk + 1, [prompt.line(app)])
   if app.game.is_won() {
     party.draw_banner(edit frame, desk + 2, app.tick)
   } else {
@@ -98,58 +99,6 @@ fn sums(app: App) -> List<Run> {
     Run { text: "  {help.comparison(rod.heavy_side(hung))}  ", style: palette.strong },
     Run { text: "Right: {help.sum_text(rod, :right, hung)}", style: palette.right_side },
   ]
-}
-
-fn prompt(app: App) -> Run {
-  if app.notice is some(notice) {
-    text = match notice {
-      :no_such_weight(number) => "This puzzle has no {number}. Pick a weight from the tray."
-      :already_hung(weight) => "The {weight} is hanging up. Press its letter to take it down."
-      :pick_first => "Pick a weight first: press its number."
-      :nothing_to_undo => "Nothing to undo."
-      :confirm_quit => "Press Q again to quit, or carry on playing."
-    }
-
-    return Run { text, style: palette.tilted }
-  }
-
-  if app.game.is_won() {
-    praise = if app.is_helped() {
-      "You balanced it with a tip!"
-    } else if app.stars.all(star => star is :full) {
-      "You have every star!"
-    } else {
-      "You balanced it!"
-    }
-
-    return Run { text: "{praise} Press Enter for the next puzzle.", style: palette.level }
-  }
-
-  match app.advice {
-    some(:nudge(tip)) => return Run { text: tip.nudge_text(app.game.puzzle.whole) }
-    some(:move(tip)) => return Run { text: tip.move_text(app.picked) }
-    none => {}
-  }
-
-  if app.picked is some(weight) {
-    return Run { text: "Hang the {weight}: press a hook's letter, or Esc to put it back." }
-  }
-
-  if app.shows_help {
-    return Run { text: help.verdict(app.rods()[app.selected_rod].heavy_side(app.game.hung)) }
-  }
-
-  if app.game.is_tray_empty() {
-    return Run { text: "Not level yet. Press a hook's letter to take its weight down." }
-  }
-
-  ending = if app.game.puzzle.has_spare_hooks() {
-    "Some hooks will stay empty."
-  } else {
-    "Press a weight's number."
-  }
-
-  Run { text: "Hang all the weights so that it's level. {ending}" }
 }
 
 const slot_columns = 7
