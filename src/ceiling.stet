@@ -5,6 +5,8 @@ import ./levels
 import ./palette
 import ./small_window { least_columns }
 
+pub const height = 1
+
 // Each star has a blank on either side, which it shares with its neighbor.
 const stars_columns = 2 * levels.level_count + 1
 

@@ -1,24 +1,19 @@
-// The whole screen. From the top, it has the ceiling, the mobile, the help, a prompt, the tray and
-// the keys.
+// The whole screen. From the top, it has the ceiling, the air that the mobile hangs in, and the
+// desk.
 import colors { ColorSupport }
 import extra/term_ui as ui
-import extra/tui { Frame, Run, Style }
+import extra/tui { Frame }
 import ./app { App }
 import ./ceiling
-import ./centering { put_centered }
-import ./help
+import ./desk
 import ./keys
 import ./labels
 import ./layout { Layout }
 import ./palette
 import ./party
 import ./picture { Picture }
-import ./prompt
 import ./small_window { least_columns }
 import ./swing
-
-// The rows below the mobile.
-const desk_rows = 6
 
 pub fn show(edit app: App, color_support: ColorSupport) {
   ui.with_size((columns, rows) => {
@@ -39,10 +34,12 @@ pub fn show(edit app: App, color_support: ColorSupport) {
   })
 }
 
+fn air_rows(window_rows: Int) -> Int { window_rows - ceiling.height - desk.height }
+
 // Returns none if a window of this size is too small for the puzzle.
 fn fit(app: App, columns: Int, rows: Int) -> Layout? {
   if columns < least_columns { return none }
-  Layout.of(app.game.puzzle.whole, columns, rows - desk_rows - 1)
+  Layout.of(app.game.puzzle.whole, columns, air_rows(rows))
 }
 
 pub fn draw(edit frame: Frame, app: App) {
@@ -57,11 +54,10 @@ pub fn draw(edit frame: Frame, app: App) {
   }
 
   whole = app.game.puzzle.whole
-  desk = frame.rows - desk_rows
   fitted =
     fit(app, frame.columns, frame.rows) else return small_window.ask_for_room(edit frame, app)
 
-  var air = Frame.new((frame.columns, desk - 1))
+  var air = Frame.new((frame.columns, air_rows(frame.rows)))
   if app.game.is_won() { party.draw_confetti(edit air, app.tick) }
   tilts = app.tilts()
   mobile = Picture {
@@ -77,76 +73,7 @@ pub fn draw(edit frame: Frame, app: App) {
     labels.draw(edit air, pivots, labels.totals(whole, app.game.hung))
   }
 
-  frame.put_frame(0, 1, air)
-
+  frame.put_frame(0, ceiling.height, air)
   ceiling.draw(edit frame, app, fitted.column)
-  if app.shows_help { put_centered(edit frame, desk, sums(app)) }
-  put_centered(edit frame, desk + 1, [prompt.line(app)])
-  if app.game.is_won() {
-    party.draw_banner(edit frame, desk + 2, app.tick)
-  } else {
-    draw_tray(edit frame, app, desk + 2)
-  }
-
-  put_centered(edit frame, desk + 5, key_hints(app))
-}
-
-fn sums(app: App) -> List<Run> {
-  rod = app.rods()[app.selected_rod]
-  hung = app.game.hung
-  [
-    Run { text: "Left: {help.sum_text(rod, :left, hung)}", style: palette.left_side },
-    Run { text: "  {help.comparison(rod.heavy_side(hung))}  ", style: palette.strong },
-    Run { text: "Right: {help.sum_text(rod, :right, hung)}", style: palette.right_side },
-  ]
-}
-
-const slot_columns = 7
-
-// Each weight has a place of its own in the tray, which it leaves empty while it's on a hook.
-fn draw_tray(edit frame: Frame, app: App, row: Int) {
-  weights = app.game.puzzle.weights()
-  width = weights.size * slot_columns
-  left = (frame.columns - width) / 2
-  for slot, weight in weights {
-    column = left + slot * slot_columns + slot_columns / 2
-    alike_from_here = weights[slot..].count(other => other == weight)
-    in_tray = app.game.in_tray(weight)
-    if alike_from_here > in_tray {
-      frame.put(column, row + 1, "·", palette.faint)
-      continue
-    }
-
-    if app.picked == weight and alike_from_here == in_tray {
-      frame.put(column - 3, row + 1, "▶     ◀", palette.strong)
-    }
-
-    picture.draw_weight(edit frame, weight, column, row)
-  }
-
-  // This covers the weights' bottom edges, so that they stand on it.
-  frame.put(left - 1, row + 1, "▌", palette.wood)
-  frame.put(left + width, row + 1, "▐", palette.wood)
-  frame.put(left - 1, row + 2, "▀".repeat(width + 2), palette.wood)
-}
-
-fn key_hints(app: App) -> List<Run> {
-  hints = [
-    ("H", "help"),
-    ("T", "tip"),
-    ("U", "undo"),
-    ("Tab", "rod"),
-    ("R", "restart"),
-    ("N", "new"),
-    ("+ -", "level"),
-    ("Q", "quit"),
-  ]
-  var runs = List<Run>()
-  for (key, action) in hints {
-    if key == "Tab" and app.rods().size == 1 { continue }
-    runs.push(Run { text: " {key}", style: palette.strong })
-    runs.push(Run { text: " {action} ", style: palette.faint })
-  }
-
-  runs
+  desk.draw(edit frame, app)
 }

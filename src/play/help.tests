@@ -1,8 +1,11 @@
 // The help's sums and verdict, and selecting the rod that they're about.
+import extra/tui
+import ../help
 import ../helpers/moves { hang_keys }
 import ../helpers/player { Player, Verdict }
 import ../helpers/screen { help_row, prompt_row }
 import ../levels { level_count }
+import ../small_window { least_columns }
 
 test "the help key shows and hides the sums, which follow each move" {
   var player = Player(:seesaw)
@@ -70,4 +73,13 @@ test "with the tray empty, the help's verdict comes before the prompt to take a 
   expect help_row(screen) == "Left: (4+1) × 4 = 20  =  Right: (8+2) × 2 = 20"
   expect prompt_row(screen) == "Both sides have the same weight × distance, so this rod is level."
   expect player.hear("h") == "Not level yet. Press a hook's letter to take its weight down."
+}
+
+test "in every puzzle, the letters reach every hook and the sums fit the narrowest screen" {
+  set_time_limit(120s)
+  var player = Player.dealt(each(0..level_count), each(0..levels.deal_count))
+  expect player.press("h" + player.solution_keys()).contains("You balanced it!")
+  for rod in player.app.rods() {
+    expect tui.row_width(help.sums(rod, player.app.game.hung)) <= least_columns
+  }
 }
