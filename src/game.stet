@@ -1,4 +1,6 @@
 // A puzzle in play: what hangs where, how it got there, and whether that wins.
+part proofs/game
+
 import ./mobile { Weight, hooks_of, nothing_turns, weight_beneath }
 import ./puzzle { Puzzle }
 import ./solver
@@ -104,15 +106,4 @@ pub fn Game.is_won(self) -> Bool {
   claim if @hung == @puzzle.solution { result }
 
   @is_tray_empty() and @puzzle.whole.is_balanced(@hung)
-}
-
-// No weight that leaves the tray is lost or counted twice: the top string carries each just once.
-pub proof fn mobile_carries_what_is_hung(game: Game) {
-  claim weight_beneath(game.puzzle.whole, game.hung) == game.hung.sum(entry => entry else 0)
-
-  mobile.weight_is_on_hooks(game.puzzle.whole, game.hung)
-
-  // Each entry has a hook of its own, so the hooks hold just these entries.
-  prove hooks_of(game.puzzle.whole).map(hook => weight_beneath(:hook(hook), game.hung))
-    == game.hung.map(entry => Int(entry else 0))
 }
