@@ -223,7 +223,7 @@ pub fn App.go_to_level(edit self, level: Level) { @start_puzzle(level, @deal) }
 // Deals another puzzle of this level. An easy level has few, so two deals in a row may be the same.
 pub fn App.new_puzzle(edit self) {
   previous = @game.puzzle
-  while @game.puzzle == previous { @start_puzzle(@level, (@deal + 1) % deal_count) }
+  while @game.puzzle.looks_like(previous) { @start_puzzle(@level, (@deal + 1) % deal_count) }
 }
 
 // After the last level, there are more puzzles like it.

@@ -34,7 +34,8 @@ pub fn Puzzle.weights(self) -> List<Weight> { @solution.filter_map(entry => entr
 // Returns whether there are more hooks than weights.
 pub fn Puzzle.has_spare_hooks(self) -> Bool { @solution.any(entry => entry is none) }
 
-// To a child they're the same puzzle, even if they were made from different solutions.
+// To a child they're the same puzzle, even if they were made from different solutions. So the game
+// always asks this, and not `==`, which compares the solutions too.
 pub fn Puzzle.looks_like(self, other: Puzzle) -> Bool {
   @whole == other.whole and @weights() == other.weights()
 }

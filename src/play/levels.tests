@@ -14,7 +14,7 @@ test "Enter moves on only after a win, and each level's first win earns a star" 
   expect player.look().contains("You have every star!")
   last = player.app.game.puzzle
   expect player.press("\r").count("★") == level_count
-  expect player.app.level == level_count - 1 and player.app.game.puzzle != last
+  expect player.app.level == level_count - 1 and not player.app.game.puzzle.looks_like(last)
 }
 
 test "Enter changes nothing when all the weights are hung and the rod isn't level" {
@@ -43,6 +43,6 @@ test "N always brings a different puzzle of the same level" {
   var player = Player(:seesaw)
   for _ in 0..=levels.deal_count {
     before = player.app.game.puzzle
-    expect player.press("n").contains("1. Seesaw") and player.app.game.puzzle != before
+    expect player.press("n").contains("1. Seesaw") and not player.app.game.puzzle.looks_like(before)
   }
 }
