@@ -2,6 +2,7 @@
 import extra/tui { Event, Key, Mods }
 import ./app { App }
 import ./levels { Level }
+import ./mobile { hook_named }
 
 pub type Outcome = carry_on | quit
 
@@ -61,10 +62,9 @@ pub fn press(edit app: App, key: Key, mods: Mods, sees_puzzle: Bool) -> Outcome 
 }
 
 fn type_char(edit app: App, char: Char) {
-  hook = Int(char) - Int('a')
   match char {
     '0'..='9' => app.pick(Int(char) - Int('0'))
-    _ if 0 <= hook < app.game.hung.size => app.use_hook(hook)
+    _ if hook_named(char) is some(hook) and hook < app.game.hung.size => app.use_hook(hook)
     'h' | '?' => app.shows_help = not app.shows_help
     't' => app.ask_for_tip()
     'u' => app.undo()

@@ -57,6 +57,15 @@ pub spec fn rods_of(load: Load) -> [Rod] {
   }
 }
 
+// A child knows the hooks as A, B, C and so on.
+pub fn hook_letter(hook: Size) -> Char { Char(u8(Int('A') + hook)) }
+
+// Returns the hook that this letter would name, in either case. A mobile may not have that many.
+pub fn hook_named(letter: Char) -> Size? {
+  lower = letter.lower_ascii()
+  if lower is 'a'..='z' { Size(Int(lower) - Int('a')) } else { none }
+}
+
 pub fn Arm.side(self) -> Side {
   if @mark < 0 { :left } else { :right }
 }

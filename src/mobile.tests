@@ -37,3 +37,12 @@ test "hooks and rods are listed in order" {
 }
 
 test "the extent takes in the lower rods" { expect Load.rod(branching()).extent() == (-3, 3) }
+
+test "a hook's letter names that hook, and other characters name none" {
+  for hook in 0..26 {
+    letter = hook_letter(hook)
+    expect hook_named(letter) == hook and hook_named(letter.lower_ascii()) == hook
+  }
+
+  expect "@[`?1é".char_list().all(char => hook_named(char) is none)
+}

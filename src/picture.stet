@@ -4,7 +4,7 @@
 // character that's drawn here, see that `part_of` still tells it apart.
 import extra/tui { Frame, Style }
 import ./layout { Layout, Line, dots_per_row }
-import ./mobile { Load, Rod, Weight, rods_of }
+import ./mobile { Load, Rod, Weight, hook_letter, rods_of }
 import ./palette
 import ./swing { Tilt }
 
@@ -17,8 +17,6 @@ pub data Picture {
   selected_rod: Size? = none,
   colors_sides: Bool = false,
 }
-
-pub fn hook_letter(hook: Size) -> Char { Char(u8(Int('A') + hook)) }
 
 // The rod is one of `rods`, and its line slopes as its own tilt does. Their tilts start at `first`.
 spec fn has_own_slope(rod: Rod, line: Line, rods: [Rod], tilts: [Tilt], first: Int) -> Bool {

@@ -2,8 +2,7 @@
 part proofs/tips
 
 import ./game { Game }
-import ./mobile { Load, Weight }
-import ./picture { hook_letter }
+import ./mobile { Load, Weight, hook_letter }
 import ./puzzle { Puzzle }
 import ./solver { wins }
 

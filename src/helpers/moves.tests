@@ -1,6 +1,5 @@
 // The keys that the tests press, and the one kind of move that all random play is made of.
-import ../mobile { Weight }
-import ../picture { hook_letter }
+import ../mobile { Weight, hook_letter }
 import ../puzzle { Puzzle }
 
 pub fn hang_keys(weight: Weight, hook: Size) -> Text { "{weight}{hook_letter(hook)}" }

@@ -4,8 +4,7 @@ import ../helpers/plain { has_greater_share }
 import ../helpers/player { Player }
 import ../helpers/reading { SeenRod }
 import ../levels { Deal, Level, level_count }
-import ../mobile { Side }
-import ../picture
+import ../mobile { Side, hook_letter }
 
 test "a rod tips after a move, and then the screen rests" {
   var player = Player(:seesaw)
@@ -52,7 +51,7 @@ test "at every level, the rods dip truly within a fifth of a second of each move
 
   // This fills the hooks in the tray's order, and then empties them, which swings rods both ways.
   moves = List.filled_by(weights.size, at => hang_keys(weights[at], at))
-    + List.filled_by(weights.size, at => "{picture.hook_letter(at)}")
+    + List.filled_by(weights.size, at => "{hook_letter(at)}")
   for keys in moves + [player.solution_keys()] {
     _ = player.press(keys)
     player.expect_true_dips_soon()
