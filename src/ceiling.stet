@@ -39,8 +39,8 @@ pub fn draw(edit frame: Frame, app: App, string_column: Int) {
   for level, star in app.stars {
     (sign, style) = match star {
       :unearned => (" ☆ ", palette.faint)
-      :small => (" ✦ ", palette.gold)
-      :full => (" ★ ", palette.gold)
+      :small => (" ✦ ", palette.earned_star)
+      :full => (" ★ ", palette.earned_star)
     }
 
     frame.put(stars_column + 2 * level, 0, sign, style)

@@ -9,7 +9,7 @@ const bright_magenta: Color = :numbered(13)
 
 // A terminal with 16 colors has no mid-tones, and the nearest that it has can vanish on white. So
 // there it gets the basic color, in which each kind of rod and each of the help's sides still
-// differ.
+// differ. An ink is named for its mid-tone, so `yellow` comes out magenta there.
 table Ink | mid_tone: Color | basic: Color {
   gray    | :numbered(245)  | bright_black
   brown   | :numbered(137)  | :usual
@@ -26,15 +26,21 @@ table Ink | mid_tone: Color | basic: Color {
   rose    | :numbered(168)  | bright_red
 }
 
+// A frame keeps only a cell's color, so `basic_color` needs the mid-tone to say which ink it was.
+claim every one: Ink, other: Ink { one == other or one.mid_tone != other.mid_tone }
+
+// The styles are named for what they're used for.
 pub const plain = Style {}
 pub const strong = Style { bold: true }
 pub const faint = Style { color: Ink.gray.mid_tone }
 pub const wood = Style { color: Ink.brown.mid_tone }
-pub const tilted = Style { color: Ink.amber.mid_tone, bold: true }
+pub const tilted_rod = Style { color: Ink.amber.mid_tone, bold: true }
+pub const level_rod = Style { color: Ink.jade.mid_tone, bold: true }
 pub const left_side = Style { color: Ink.blue.mid_tone, bold: true }
 pub const right_side = Style { color: Ink.orchid.mid_tone, bold: true }
-pub const gold = Style { color: Ink.yellow.mid_tone, bold: true }
-pub const level = Style { color: Ink.jade.mid_tone, bold: true }
+pub const earned_star = Style { color: Ink.yellow.mid_tone, bold: true }
+pub const reply = Style { color: Ink.amber.mid_tone, bold: true }
+pub const praise = Style { color: Ink.jade.mid_tone, bold: true }
 
 const weight_inks: [Ink; 9] = [
   :coral,
@@ -68,8 +74,14 @@ fn basic_style(style: Style) -> Style {
     else => false
   }
 
-  color = Ink.all.first_where(ink => ink.mid_tone == style.color)?.basic else :usual
+  color = basic_color(style.color)
 
   // Many terminals show bold as bright.
   Style { ..style, color, bold: style.bold and color is not :green }
+}
+
+// A color that's no ink's mid-tone turns into the terminal's own text color. So give a new color a
+// row in `Ink`, or it will be lost on a terminal with 16.
+fn basic_color(mid_tone: Color) -> Color {
+  Ink.all.first_where(ink => ink.mid_tone == mid_tone)?.basic else :usual
 }

@@ -90,9 +90,9 @@ pub fn Picture.draw_rod(self, edit frame: Frame, rod: Rod, line: Line, is_select
   style = if is_bare {
     palette.wood
   } else if line.fall == 0 {
-    palette.level
+    palette.level_rod
   } else {
-    palette.tilted
+    palette.tilted_rod
   }
 
   for offset in line.first * @layout.mark_width..=line.last * @layout.mark_width {

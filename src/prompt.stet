@@ -22,8 +22,8 @@ type Message =
 pub fn line(app: App) -> Run {
   message = most_pressing(app)
   style = match message {
-    :reply(_) => palette.tilted
-    :praise(_) => palette.level
+    :reply(_) => palette.reply
+    :praise(_) => palette.praise
     else => palette.plain
   }
 

@@ -14,7 +14,7 @@ pub fn ask_for_room(edit frame: Frame, app: App) {
   advice = Run { text: "(80 by 24 is enough)\n\n" }
   warning = Run {
     text: if app.notice == :confirm_quit { "Press Q again to quit\n" } else { "" },
-    style: palette.tilted,
+    style: palette.reply,
   }
 
   choices = Run { text: "{levels.name(app.level)}\n+ and - change level\nQ quits" }

@@ -6,7 +6,7 @@ import ../palette
 
 test "without the help, a rod is all one color, which is green only when it balances a load" {
   var player = Player(:seesaw)
-  (keys, style) = each(("", palette.wood), ("3a", palette.tilted), ("3a1b", palette.level))
+  (keys, style) = each(("", palette.wood), ("3a", palette.tilted_rod), ("3a1b", palette.level_rod))
   _ = player.settle("hh{keys}")
   expect player.mobile().rods[0].colors == (style.color, style.color)
 }
