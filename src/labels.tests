@@ -1,8 +1,7 @@
-import ./layout { Layout }
 import ./levels { Deal, deal_count, level_count, make_puzzle }
-import ./picture { Picture }
 import ./helpers/plain { labels_due }
-import ./helpers/reading { SeenLabel, may_be_covered, read_mobile }
+import ./helpers/poses { Pose, steepest_tilts }
+import ./helpers/reading { SeenLabel, may_be_covered }
 import ./helpers/samples { smallest_size }
 import ./swing { Tilt }
 
@@ -72,14 +71,12 @@ fn Scene.is_nearest(self, place: [Words], pivot: Pivot) -> Bool {
 // Expects the whole mobile to be readable, with a true label on each rod that's owed one. Each has
 // to be in the first of its places that's free and nearest to its own string, if there is one.
 fn expect_labeled(whole: Load, hung: [Weight?], tilts: [Tilt], size: (Int, Int)) {
-  fitted = Layout.of(whole, size.0, size.1) else panic("it doesn't fit")
-  var frame = Frame.new(size)
-  pivots = Picture { layout: fitted, hung, tilts }.draw(edit frame, whole)
-  bare = copy frame
+  pose = Pose { whole, hung, tilts, size }
+  (bare, pivots) = pose.draw()
+  var frame = copy bare
   draw(edit frame, pivots, totals(whole, hung))
 
-  seen = read_mobile(frame, 0, size.1, bare)
-  expect seen.whole == whole and seen.hung == hung
+  seen = pose.read_back(frame, bare)
   due = labels_due(seen.rods.map(rod => rod.rod), hung)
   scene = Scene { lines: bare.text().lines().map(line => line.char_list()), columns: size.0 }
   taken = List.filled_by(pivots.size, at => {
@@ -87,7 +84,6 @@ fn expect_labeled(whole: Load, hung: [Weight?], tilts: [Tilt], size: (Int, Int))
   })
 
   for at, rod in seen.rods {
-    expect (rod.dip == :left) == (tilts[at] < 0) and (rod.dip == :right) == (tilts[at] > 0)
     expect rod.label?.total == due[at]
     label = rod.label else continue
     (pivot, others) = (pivots[at], (taken[..at] + taken[at + 1..]).flat_map(place => place))
@@ -108,11 +104,8 @@ fn expect_labeled(whole: Load, hung: [Weight?], tilts: [Tilt], size: (Int, Int))
 test "every deal has room for all its labels, whichever way each rod tilts as far as it can" {
   set_time_limit(300s)
   puzzle = make_puzzle(each(4..level_count), each(0..deal_count))
-  rod_count = puzzle.whole.rods().size
   hung = List.filled<Weight?>(puzzle.solution.size, 9)
-  for ways in 0..1 << rod_count {
-    tilts =
-      List.filled_by(rod_count, rod => Tilt(if ((ways >> rod) & 1) == 0 { -100 } else { 100 }))
+  for tilts in steepest_tilts(puzzle.whole) {
     expect_labeled(puzzle.whole, hung, tilts, (80, 17))
     expect_labeled(puzzle.whole, hung, tilts, smallest_size(puzzle.whole))
   }

@@ -1,26 +1,18 @@
 import ./levels { deal_count, level_count, make_puzzle }
+import ./helpers/poses { Pose, steepest_tilts }
 import ./helpers/puzzles { Named }
-import ./helpers/reading { read_mobile }
 import ./helpers/samples { branching, smallest_size }
 
-fn drawn(whole: Load, hung: [Weight?], tilts: [Tilt], size: (Int, Int)) -> Frame {
-  fitted = Layout.of(whole, size.0, size.1) else panic("it doesn't fit")
-  var frame = Frame.new(size)
-  _ = Picture { layout: fitted, hung, tilts }.draw(edit frame, whole)
-  frame
-}
-
 fn expect_readable(whole: Load, hung: [Weight?], tilts: [Tilt], size: (Int, Int)) {
-  seen = read_mobile(drawn(whole, hung, tilts, size), 0, size.1)
-  expect seen.whole == whole and seen.hung == hung
-  for at, rod in seen.rods {
-    expect (rod.dip == :left) == (tilts[at] < 0) and (rod.dip == :right) == (tilts[at] > 0)
-  }
+  pose = Pose { whole, hung, tilts, size }
+  (frame, _) = pose.draw()
+  _ = pose.read_back(frame)
 }
 
 test "a mobile is drawn with its marks, hooks and weights" {
-  text = drawn(:rod(branching()), [3, none, none], [-85, 0], (40, 12)).text()
-  expect text.trim_end() == """
+  whole = Load.rod(branching())
+  (frame, _) = Pose { whole, hung: [3, none, none], tilts: [-85, 0], size: (40, 12) }.draw()
+  expect frame.text().trim_end() == """
                         │     ⣀⣀⣀⣀2
                ⣀⣀⣀⣀1⣤⣤⡴⠶●⠶⠞⠛⠛1⠉⠉⠉⠉│
          3⠶⠞⠛⠛2⠉⠉⠉⠉               │
@@ -35,12 +27,9 @@ test "a mobile is drawn with its marks, hooks and weights" {
 test "all of every puzzle can be read, whichever way each rod tilts as far as it can" {
   set_time_limit(300s)
   puzzle = make_puzzle(each(0..level_count), each(0..deal_count))
-  rod_count = puzzle.whole.rods().size
   var hung = copy puzzle.solution
   for edit entry in hung { entry = entry else 9 }
-  for ways in 0..1 << rod_count {
-    tilts =
-      List.filled_by(rod_count, rod => Tilt(if ((ways >> rod) & 1) == 0 { -100 } else { 100 }))
+  for tilts in steepest_tilts(puzzle.whole) {
     expect_readable(puzzle.whole, hung, tilts, (80, 17))
     expect_readable(puzzle.whole, hung, tilts, smallest_size(puzzle.whole))
   }
