@@ -1,8 +1,8 @@
-import ./levels { Deal, deal_count, level_count, make_puzzle }
 import ./helpers/plain { labels_due }
 import ./helpers/poses { Pose, steepest_tilts }
 import ./helpers/reading { SeenLabel, may_be_covered }
-import ./helpers/samples { smallest_size }
+import ./helpers/windows { WindowColumns, WindowRows, air_in, smallest_air, usual_window }
+import ./levels { Deal, deal_count, level_count, make_puzzle }
 import ./swing { Tilt }
 
 // A row of a label's words, without the blank beside the string.
@@ -106,25 +106,22 @@ test "every deal has room for all its labels, whichever way each rod tilts as fa
   puzzle = make_puzzle(each(4..level_count), each(0..deal_count))
   hung = List.filled<Weight?>(puzzle.solution.size, 9)
   for tilts in steepest_tilts(puzzle.whole) {
-    expect_labeled(puzzle.whole, hung, tilts, (80, 17))
-    expect_labeled(puzzle.whole, hung, tilts, smallest_size(puzzle.whole))
+    expect_labeled(puzzle.whole, hung, tilts, air_in(usual_window))
+    expect_labeled(puzzle.whole, hung, tilts, smallest_air(puzzle.whole))
   }
 }
-
-type Columns = Int where 75 <= it <= 160
-type Rows = Int where 17 <= it <= 50
 
 test "the labels are true and hide nothing, with any weights, at any tilt and on any screen" (
   level: levels.Level,
   deal: Deal,
   weights: [Weight?; 7],
   tilts: [Tilt; 5],
-  columns: Columns,
-  rows: Rows,
+  columns: WindowColumns,
+  rows: WindowRows,
 ) {
   set_time_limit(120s)
   puzzle = make_puzzle(level, deal)
-  expect_labeled(puzzle.whole, weights[..puzzle.solution.size], tilts, (columns, rows))
+  expect_labeled(puzzle.whole, weights[..puzzle.solution.size], tilts, air_in((columns, rows)))
 }
 
 // Returns a picture that was made by hand, with a label on the rod whose ● is in its last row.

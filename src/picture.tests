@@ -1,7 +1,8 @@
-import ./levels { deal_count, level_count, make_puzzle }
 import ./helpers/poses { Pose, steepest_tilts }
 import ./helpers/puzzles { Named }
-import ./helpers/samples { branching, smallest_size }
+import ./helpers/samples { branching }
+import ./helpers/windows { LargeWindowColumns, LargeWindowRows, air_in, smallest_air, usual_window }
+import ./levels { deal_count, level_count, make_puzzle }
 
 fn expect_readable(whole: Load, hung: [Weight?], tilts: [Tilt], size: (Int, Int)) {
   pose = Pose { whole, hung, tilts, size }
@@ -23,31 +24,27 @@ test "a mobile is drawn with its marks, hooks and weights" {
     """
 }
 
-// An 80 by 24 terminal leaves 17 rows for the mobile.
 test "all of every puzzle can be read, whichever way each rod tilts as far as it can" {
   set_time_limit(300s)
   puzzle = make_puzzle(each(0..level_count), each(0..deal_count))
   var hung = copy puzzle.solution
   for edit entry in hung { entry = entry else 9 }
   for tilts in steepest_tilts(puzzle.whole) {
-    expect_readable(puzzle.whole, hung, tilts, (80, 17))
-    expect_readable(puzzle.whole, hung, tilts, smallest_size(puzzle.whole))
+    expect_readable(puzzle.whole, hung, tilts, air_in(usual_window))
+    expect_readable(puzzle.whole, hung, tilts, smallest_air(puzzle.whole))
   }
 }
-
-type Columns = Int where 80 <= it <= 250
-type Rows = Int where 17 <= it <= 70
 
 test "a puzzle can be read at any tilt, on any larger screen" (
   level: levels.Level,
   deal: levels.Deal,
   tilts: [Tilt; 5],
-  columns: Columns,
-  rows: Rows,
+  columns: LargeWindowColumns,
+  rows: LargeWindowRows,
 ) {
   set_time_limit(120s)
   puzzle = make_puzzle(level, deal)
-  expect_readable(puzzle.whole, puzzle.solution, tilts, (columns, rows))
+  expect_readable(puzzle.whole, puzzle.solution, tilts, air_in((columns, rows)))
 }
 
 test "a steep rod can be read where a weight has the same number as its mark" {

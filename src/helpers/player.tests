@@ -13,20 +13,21 @@ import ./plain { heavier_side, labels_due, multiplication }
 import ./puzzles { Named }
 import ./reading { SeenMobile, read_mobile }
 import ./screen { banner_top, help_row, prompt_row, read_top, tray, weights_in }
+import ./windows { desk_rows, usual_window }
 
 pub data Player { app: App, session: ui.Session, color_support: ColorSupport = :ansi256 }
 
 // This is for a test that tries many puzzles. One that needs a certain puzzle gives its name.
-pub fn Player.dealt(level: Level, deal: Deal = 0, size: (Int, Int) = (80, 24)) -> Player {
+pub fn Player.dealt(level: Level, deal: Deal = 0, size: (Int, Int) = usual_window) -> Player {
   Player { app: App.new(level, deal), session: ui.Session.new(size) }
 }
 
-pub fn Player.new(named: Named, size: (Int, Int) = (80, 24)) -> Player {
+pub fn Player.new(named: Named, size: (Int, Int) = usual_window) -> Player {
   Player.dealt(named.level, named.deal, size)
 }
 
-// Returns a player who carries on from here in an 80 by 24 window, and leaves this one as it is.
-pub fn Player.branch(self) -> Player { Player { app: @app, session: ui.Session.new((80, 24)) } }
+// Returns a player who carries on from here in the usual window, and leaves this one as it is.
+pub fn Player.branch(self) -> Player { Player { app: @app, session: ui.Session.new(usual_window) } }
 
 fn Player.render(edit self) -> Frame {
   @session.render((edit provider) => with ui.View = edit provider {
@@ -81,12 +82,12 @@ pub fn Player.resize(edit self, size: (Int, Int)) -> Text {
 // The mobile is between the ceiling and the help. This expects the help to add only labels to it.
 pub fn Player.mobile(edit self) -> SeenMobile {
   frame = @render()
-  if not @app.shows_help { return read_mobile(frame, 1, frame.rows - 6) }
+  if not @app.shows_help { return read_mobile(frame, 1, frame.rows - desk_rows) }
 
   var unhelped = copy @app, bare = Frame.new((frame.columns, frame.rows))
   unhelped.shows_help = false
   view.draw(edit bare, unhelped)
-  read_mobile(frame, 1, frame.rows - 6, bare)
+  read_mobile(frame, 1, frame.rows - desk_rows, bare)
 }
 
 // Returns the side of each rod that's down on the screen.
@@ -163,7 +164,7 @@ pub fn Player.expect_true_help(edit self) -> Verdict {
   }
 
   frame = @render()
-  [left, sign, right] = frame.runs()[frame.rows - 6].filter(run => not run.text.is_blank())
+  [left, sign, right] = frame.runs()[frame.rows - desk_rows].filter(run => not run.text.is_blank())
     else panic("the help has two sums and a sign")
   expect left.text.trim() == "Left: {multiplication(selected.rod, :left, mobile.hung)}"
   expect right.text.trim() == "Right: {multiplication(selected.rod, :right, mobile.hung)}"

@@ -1,6 +1,5 @@
-// Small mobiles for the tests, which were worked out by hand, and windows to draw them in.
-import ../layout { Layout }
-import ../mobile { Arm, Load, Mark, Rod }
+// Small mobiles for the tests, which were worked out by hand.
+import ../mobile { Arm, Mark, Rod }
 
 pub fn hook_at(mark: Mark, hook: Size) -> Arm { Arm { mark, load: :hook(hook) } }
 
@@ -16,12 +15,4 @@ pub fn seesaw() -> Rod { Rod { arms: [hook_at(-2, 0), hook_at(1, 1)] } }
 pub fn branching() -> Rod {
   lower = Rod { arms: [hook_at(-2, 1), hook_at(1, 2)] }
   Rod { arms: [hook_at(-3, 0), Arm { mark: 2, load: :rod(lower) }] }
-}
-
-// The view asks for more room if it has under 72 columns, or if the mobile has no layout.
-pub fn smallest_size(whole: Load) -> (Int, Int) {
-  var columns = 80, rows = 17
-  while columns > 72 and Layout.of(whole, columns - 1, rows) is not none { columns -= 1 }
-  while Layout.of(whole, columns, rows - 1) is not none { rows -= 1 }
-  (columns, rows)
 }

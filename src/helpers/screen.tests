@@ -1,6 +1,7 @@
 // Reads the parts of the screen that are above and below the mobile. It goes by the text alone.
 import ../levels { level_count }
 import ../mobile { Weight }
+import ./windows { desk_rows }
 
 // Returns the level's number and the stars. The ceiling has to have the ┯ in this column, the
 // level's whole title and then every star, and nothing else.
@@ -26,12 +27,12 @@ pub fn read_top(screen: Str) -> (Int, [Char; level_count]) {
 // Returns the rows between the ceiling and the help, with nothing at their ends.
 pub fn air_rows(screen: Str) -> List<Text> {
   lines = screen.lines()
-  lines[1..lines.size - 6].map(line => Text(line.trim_end()))
+  lines[1..lines.size - desk_rows].map(line => Text(line.trim_end()))
 }
 
 pub fn help_row(screen: Str) -> Text {
   lines = screen.lines()
-  lines[lines.size - 6].trim()
+  lines[lines.size - desk_rows].trim()
 }
 
 pub fn prompt_row(screen: Str) -> Text {

@@ -3,6 +3,7 @@ import ../helpers/moves { Slot, hang_keys }
 import ../helpers/plain { has_greater_share }
 import ../helpers/player { Player }
 import ../helpers/reading { SeenRod }
+import ../helpers/windows { WindowColumns, WindowRows }
 import ../levels { Deal, Level, level_count }
 import ../mobile { Side, hook_letter }
 
@@ -108,14 +109,11 @@ test "at every level, a rod at rest never dips less for a greater share" {
   player.expect_dips_in_order(moves)
 }
 
-type Columns = Int where 75 <= it <= 160
-type Rows = Int where 24 <= it <= 60
-
 test "a rod at rest never dips less for a greater share, in any puzzle and window" (
   level: Level,
   deal: Deal,
-  columns: Columns,
-  rows: Rows,
+  columns: WindowColumns,
+  rows: WindowRows,
   moves: [(Slot, Slot); 12],
 ) {
   set_time_limit(120s)
