@@ -28,12 +28,16 @@ class Terminal:
         fcntl.ioctl(line, termios.TIOCSWINSZ, struct.pack("4H", ROWS, COLUMNS, 0, 0))
         self.program = subprocess.Popen([os.environ["PROGRAM"]], stdin=line, stdout=line)
         os.close(line)
-        self.cells = [[" "] * COLUMNS for _ in range(ROWS)]
+        self.clear()
         self.row = self.column = 0
         self.decoder = codecs.getincrementaldecoder("utf-8")()
         self.pending = ""
 
+    def clear(self):
+        self.cells = [[" "] * COLUMNS for _ in range(ROWS)]
+
     def show(self, output):
+        """Follows the codes that move or erase text. The others only set styles and modes."""
         self.pending += self.decoder.decode(output)
         while token := TOKEN.match(self.pending):
             self.pending = self.pending[token.end():]
@@ -46,6 +50,8 @@ class Terminal:
             elif command == "K":
                 start = 0 if numbers == "2" else self.column
                 self.cells[self.row][start:] = " " * (COLUMNS - start)
+            elif command == "J" and numbers == "2":
+                self.clear()
             elif char and char >= " ":
                 self.cells[self.row][self.column] = char
                 self.column += 1
