@@ -79,8 +79,8 @@ NO_COLOR=1 turns the colors off.
 ## What's proved
 `stet prove` shows that these hold for what the game works out, in every puzzle and position.
 
-- From the fourth tick of a swing, a rod that doesn't balance slopes to its heavier side. It's never
-  level, and a rod that balances settles level.
+- A rod that doesn't balance is never level, and slopes to its heavier side from the fourth step of
+  its swing. A rod that balances settles level.
 - A puzzle is won exactly when all its weights are hung and every rod balances.
 - No more weights of a number are hung than the tray started with, and the mobile weighs their total.
 - You can always win by taking everything down and hanging the puzzle's solution.
@@ -88,7 +88,7 @@ NO_COLOR=1 turns the colors off.
   when you can win without moving any.
 - Undoing restores the weights from before the last step, and the steps lead back to the bare mobile.
 - A star never shrinks, and grows only by a win at its level. A told move keeps its puzzle from
-  earning ★.
+  earning ★, until a different puzzle of that level is dealt.
 - The help's total for each side, its heavier side and each label's number are right.
 - Enter doesn't change the game before a win. Once a window is found too small, only + and - do.
 - The color that's chosen for a terminal with 16 is in the list above.
@@ -106,7 +106,7 @@ plain versions of the rules that are written apart from the program.
 - The screen shows what was worked out: the dips, tray, sums, labels, prompts, stars and colors.
 - No mark, hook, weight or label is hidden, and each label is beside its own string. Every deal is
   tried at its steepest tilts in the tightest windows, and other tilts and sizes are sampled.
-- A rod never dips less for a greater share of the weight times distance.
+- A rod at rest never dips less when its heavier side has a greater share.
 - The game tells rightly when a window is too small, and when two puzzles are the same.
 - A rod gets to its heavier side within a fifth of a second, and T answers within a tenth.
 - The program doesn't panic or hang, and it puts the terminal back when it ends.
